@@ -1,0 +1,21 @@
+# Notes
+
+## Open questions
+- **Does a flip or a swap replace the handoff?** The spec offers "a choice between" three moves, but
+  also speaks of "slipping in" flips and swaps. Here the circle hands the cups on at every choice,
+  and the player passes plainly, or slips in a flip or a swap first. If a choice could hold up the
+  circle, it would change where all six cups end, and nobody could work that out in time.
+- **What is "swapping hands"?** Here, the cup that you're about to give trades places with the one
+  that you're about to get from your left.
+- **Does a missed beat lose the round?** The player "must hit every beat", but any sequence that
+  gets the cups home wins. Here a miss costs timing points, and only the cups decide who wins.
+- **Is the player one of the six friends?** Here, yes: there are six people and six cups.
+
+## Rules that must always hold
+1. No cup is ever lost or duplicated.
+2. A cup's direction follows exactly from the flips that it has received.
+3. Every round can be won, because it's built backward from a winning sequence of choices.
+4. Any choices that get every cup home, right side up, win. No others do.
+5. Only my choices change where the cups end. Clumsy timing on another beat never spoils a round.
+6. A lap gets wet only under an upside-down cup, and always does there.
+7. Every beat is judged once, and hammering the keys never improves my timing.
