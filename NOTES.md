@@ -18,4 +18,4 @@
 4. Any choices that get every cup home, right side up, win. No others do.
 5. Only my choices change where the cups end. Clumsy timing on another beat never spoils a round.
 6. A lap gets wet only under an upside-down cup, and always does there.
-7. Every beat is judged once, and hammering the keys never improves my timing.
+7. Every beat is judged once, and a key pressed between beats never improves my timing.

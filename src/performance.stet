@@ -1,0 +1,85 @@
+// One try at a round: the song's clock, the player's keys, and the cups as they move.
+import ./circle { Circle, Move, Trick, played }
+import ./rounds { Beat, Round }
+import ./timing { Grade, Tally }
+
+// What the player's hands can do.
+pub type Action = clap | flip | pass | swap
+
+// Returns the trick that an action slips into a beat, or none if it doesn't fit that beat.
+table trick_for(beat: Beat, action: Action) -> Trick? {
+  :fixed(Move { step: :clap, .. }) | :clap => :plain
+  :fixed(Move { step: :flip, .. }) | :flip => :plain
+  :fixed(Move { step: :pass, .. }) | :pass => :plain
+  :choice                          | :pass => :plain
+  :choice                          | :flip => :flip
+  :choice                          | :swap => :swap
+  _                                | _     => none
+}
+
+pub type Performance {
+  pub readonly round: Round,
+  pub readonly beat_times: List<Duration>,
+  pub readonly time: Duration = 0s,
+  pub readonly moves: List<Move> = [],
+  pub readonly circle: Circle,
+  pub readonly tally: Tally = Tally.new(),
+}
+  claim @moves.size <= @round.beats.size and @beat_times.size == @round.beats.size
+  // Each beat that has been played was judged once.
+  claim @tally.grades.size == @moves.size
+  // However the keys were timed, every beat made its own move, and nothing else moved a cup.
+  claim every at in 0..@moves.size { @round.beats[at].allows(@moves[at]) }
+  claim @circle == played(@round.start, @moves)
+
+pub fn Performance.new(take round: Round, take beat_times: List<Duration>) -> Performance {
+  require beat_times.size == round.beats.size
+
+  Performance { circle: round.start, round, beat_times }
+}
+
+pub fn Performance.beats_left(self) -> [Beat] { @round.beats[@moves.size..] }
+pub fn Performance.next_beat_time(self) -> Duration? { @beat_times.get(@moves.size) }
+pub fn Performance.is_over(self) -> Bool { @moves.size == @round.beats.size }
+
+// Moves the song along. The friends cover for a missed beat, and a missed choice is a plain pass.
+pub fn Performance.advance(edit self, elapsed: Duration) {
+  claim @moves.size >= old @moves.size and @moves[..old @moves.size] == old @moves
+  claim every at in old @moves.size..@moves.size {
+    if @round.beats[at] is :choice { @moves[at].trick is :plain }
+  }
+
+  @time += elapsed
+  while @next_beat_time() is some(due) and @time - due > timing.window {
+    @play_beat(:plain, :missed)
+  }
+}
+
+pub fn Performance.press(edit self, action: Action) {
+  // A key plays one beat at most, and a choice is a flip or a swap just if that was the key.
+  spec at = old @moves.size
+  claim at <= @moves.size <= at + 1 and @moves[..at] == old @moves
+  claim if @moves.size > at and @round.beats[at] is :choice {
+    (@moves[at].trick is :flip) == (action is :flip)
+      and (@moves[at].trick is :swap) == (action is :swap)
+  }
+
+  due = @next_beat_time() else return
+  grade = timing.grade(@time - due) else {
+    // Tapping along with the count-in is free.
+    if not @moves.is_empty() { @tally.add_stray() }
+    return
+  }
+
+  match trick_for(@round.beats[@moves.size], action) {
+    some(trick) => @play_beat(trick, grade)
+    none => @play_beat(:plain, :wrong_key)
+  }
+}
+
+fn Performance.play_beat(edit self, trick: Trick, grade: Grade) {
+  move = @round.beats[@moves.size].move(trick)
+  @circle = @circle.after(move)
+  @moves.push(move)
+  @tally.add(grade)
+}

@@ -1,0 +1,75 @@
+import ./forecast
+import ./helpers { new_performance, perform }
+import ./songs
+
+// Plays the first song perfectly up to a beat, and waits until that one is due.
+fn on_beat(at: Size) -> Performance {
+  var play = new_performance(0, 1)
+  perform(edit play, copy play.round.winning_moves[..at])
+  play.advance(play.beat_times[at] - play.time)
+  play
+}
+
+test "the winning keys bring the cups home from anywhere in each beat's window" (seed: Int) {
+  (offset, percent) = each((0s - 180ms, 40), (0s, 100), (100ms, 75), (180ms, 40))
+  var play = new_performance(seed.floor_mod(songs.all.size), seed)
+  perform(edit play, copy play.round.winning_moves, offset)
+  expect play.is_over() and play.circle.is_home() and play.tally.percent() == percent
+}
+
+test "a fixed beat takes only its own key, and moves the cups the same for any" {
+  (at, wanted) = each((0, Action.clap), (3, Action.pass), (6, Action.flip))
+  action = each(Action.all)
+  var play = on_beat(at)
+  play.press(action)
+  expect play.tally.grades[at] == if action == wanted { Grade.perfect } else { :wrong_key }
+  expect play.circle == on_beat(at + 1).circle
+}
+
+test "a choice takes a pass, a flip or a swap, and a clap fumbles it into a pass" {
+  (action, trick) =
+    each((Action.pass, Trick.plain), (:flip, :flip), (:swap, :swap), (:clap, :plain))
+  var play = on_beat(7)
+  play.press(action)
+  expect play.moves[7].trick == trick
+  expect play.tally.grades[7] == if action is :clap { Grade.wrong_key } else { :perfect }
+}
+
+test "a second key can't change a choice" {
+  var play = on_beat(7)
+  play.press(:flip)
+  play.press(:swap)
+  expect play.moves.size == 8 and play.moves[7].trick is :flip and play.tally.strays == 1
+}
+
+test "keys before the first beat and after the last cost nothing" {
+  var play = new_performance(0, 1)
+  play.press(:clap)
+  perform(edit play, copy play.round.winning_moves)
+  play.press(:clap)
+  expect play.tally.percent() == 100
+}
+
+test "with no keys, every beat is missed and the cups end as forecast" {
+  var play = new_performance(each(0..songs.all.size), 1)
+  expected = forecast.ending(play.circle, play.beats_left(), :plain)
+  play.advance(1h)
+  expect play.is_over() and play.circle == expected
+  expect play.tally.grades.all(grade => grade is :missed)
+}
+
+test "holding a key down scores next to nothing" {
+  var play = new_performance(each(0..songs.all.size), 1)
+  action = each(Action.all)
+  while not play.is_over() {
+    play.advance(30ms)
+    play.press(action)
+  }
+
+  expect play.tally.percent() < 5
+}
+
+test "no key is ever within reach of two beats" {
+  times = songs.all[each(0..songs.all.size)].beat_times()
+  for at in 1..times.size { expect times[at] - times[at - 1] > timing.window * 2 }
+}
