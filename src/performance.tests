@@ -11,7 +11,7 @@ fn on_beat(at: Size) -> Performance {
 }
 
 test "the winning keys bring the cups home from anywhere in each beat's window" (seed: Int) {
-  (offset, percent) = each((0s - 180ms, 40), (0s, 100), (100ms, 75), (180ms, 40))
+  (offset, percent) = each((-180ms, 40), (0s, 100), (100ms, 75), (180ms, 40))
   var play = new_performance(seed.floor_mod(songs.all.size), seed)
   perform(edit play, copy play.round.winning_moves, offset)
   expect play.is_over() and play.circle.is_home() and play.tally.percent() == percent

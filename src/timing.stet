@@ -14,7 +14,7 @@ pub table Grade | points: Size {
 
 // `offset` is negative before the beat. Returns none if the key is too far off to belong to it.
 pub fn grade(offset: Duration) -> Grade? {
-  distance = max(offset, 0s - offset)
+  distance = offset.abs()
   if distance <= 60ms { return :perfect }
   if distance <= 120ms { return :good }
   if distance > window { return none }

@@ -1,6 +1,6 @@
 test "a key is graded by its distance from the beat" {
-  expect [grade(0s - 181ms), grade(0s - 180ms), grade(0s - 121ms)] == [none, :early, :early]
-  expect [grade(0s - 120ms), grade(0s - 61ms), grade(0s - 60ms)] == [:good, :good, :perfect]
+  expect [grade(-181ms), grade(-180ms), grade(-121ms)] == [none, :early, :early]
+  expect [grade(-120ms), grade(-61ms), grade(-60ms)] == [:good, :good, :perfect]
   expect [grade(60ms), grade(61ms), grade(120ms)] == [:perfect, :good, :good]
   expect [grade(121ms), grade(180ms), grade(181ms)] == [:late, :late, none]
 }
