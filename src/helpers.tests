@@ -25,3 +25,10 @@ pub fn perform(edit play: Performance, moves: [Move], offset: Duration = 0s) {
     play.press(action_for(play.round.beats[at], move))
   }
 }
+
+pub table key_for(action: Action) -> Str {
+  :clap => " "
+  :flip => "f"
+  :pass => "p"
+  :swap => "s"
+}

@@ -1,0 +1,29 @@
+// A performance as the screen presents it, with the clock that its animations follow.
+import ./performance { Action, Performance }
+import ./rounds { Round }
+import ./songs { Song }
+
+pub type Game {
+  pub readonly song: Song,
+  pub readonly play: Performance,
+  pub readonly since_move: Duration = 0s,
+}
+
+pub fn Game.new(take song: Song, take round: Round) -> Game {
+  Game { play: Performance.new(round, song.beat_times()), song }
+}
+
+pub fn Game.advance(edit self, elapsed: Duration) {
+  played = @play.moves.size
+  @play.advance(elapsed)
+  @since_move = if @play.moves.size > played { 0s } else { @since_move + elapsed }
+}
+
+pub fn Game.press(edit self, action: Action) {
+  played = @play.moves.size
+  @play.press(action)
+  if @play.moves.size > played { @since_move = 0s }
+}
+
+// Returns the beat that's coming, or the last one when the song is over.
+pub fn Game.current_beat(self) -> Size { min(@play.moves.size, @song.beat_count() - 1) }

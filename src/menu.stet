@@ -1,0 +1,42 @@
+// The first screen: how to play, and the list of songs.
+import extra/tui { Frame }
+import ./app { App }
+import ./paint { badge, bold, centered, ink }
+import ./songs
+
+const instructions = """
+  Hit each beat as it reaches the mark: Space claps, F flips, P passes.
+  Your friends keep scrambling the cups, but each bar ends in your choice:
+  """
+
+const choices = [
+  (" S ", "swap hands", "if trading your cup for the one on your left sends one home"),
+  (" F ", "flip", "if not, and your cup would end upside down"),
+  (" P ", "just pass", "otherwise"),
+]
+
+pub fn draw(edit frame: Frame, state: App) {
+  centered(edit frame, 40, 1, "T H E   C U P   C O M E S   A R O U N D", bold(paint.lemon))
+  centered(
+    edit frame,
+    40,
+    6,
+    "Get every cup home, right side up, before the lemonade is poured.",
+    bold(paint.white),
+  )
+  for row, line in instructions.lines() { frame.put(3, 8 + row, line, ink(paint.gray)) }
+  for row, (key, name, reason) in choices {
+    frame.put(3, 11 + row, key, badge(paint.lemon))
+    frame.put(7, 11 + row, name, bold(paint.white))
+    frame.put(19, 11 + row, reason, ink(paint.gray))
+  }
+
+  frame.put(3, 15, "A forecast of the pour shows how the cups are going to end.", ink(paint.gray))
+  for index, song in songs.all {
+    style = if index == state.selected { badge(paint.lemon) } else { ink(paint.white) }
+    tempos = "{song.first_tempo}-{song.last_tempo} bpm"
+    frame.put(17, 17 + index, " ♪ {song.title.pad_end(17)}{tempos.pad_start(11)} ", style)
+  }
+
+  paint.key_help(edit frame, [("↑↓", "choose a song"), ("Enter", "play"), ("Q", "quit")])
+}

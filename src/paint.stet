@@ -1,0 +1,38 @@
+// The colors, and the ways of writing on the stage that every screen shares.
+import extra/tui { Color, Frame, Style }
+
+pub const columns = 80
+pub const rows = 24
+
+pub const night: Color = :numbered(234)
+pub const white: Color = :numbered(255)
+pub const gray: Color = :numbered(247)
+pub const faint: Color = :numbered(240)
+pub const lemon: Color = :numbered(226)
+pub const good: Color = :numbered(120)
+pub const bad: Color = :numbered(203)
+
+pub fn ink(color: Color) -> Style { Style { color, background: night } }
+pub fn bold(color: Color) -> Style { Style { ..ink(color), bold: true } }
+
+// Reverse video stands out even on a terminal with no colors.
+pub fn badge(color: Color) -> Style { Style { ..bold(color), reverse: true } }
+
+pub fn clear(edit frame: Frame) {
+  blank = " ".repeat(frame.columns)
+  for row in 0..frame.rows { frame.put(0, row, blank, ink(white)) }
+}
+
+pub fn centered(edit frame: Frame, middle: Int, row: Int, text: Str, style: Style) {
+  frame.put(middle - text.char_count() / 2, row, text, style)
+}
+
+// Lists keys, and what each does, along the bottom row.
+pub fn key_help(edit frame: Frame, keys: [(Str, Str)]) {
+  var column = 1
+  for (key, meaning) in keys {
+    frame.put(column, rows - 1, key, bold(white))
+    frame.put(column + key.char_count() + 1, rows - 1, meaning, ink(gray))
+    column += key.char_count() + meaning.char_count() + 4
+  }
+}
