@@ -7,6 +7,7 @@ import ./lane
 import ./menu
 import ./paint
 import ./performance { Action }
+import ./scene
 
 const frame_time = 18ms
 
@@ -70,6 +71,7 @@ fn draw(edit frame: Frame, state: App) {
 
 fn draw_game(edit stage: Frame, current: Game) {
   lane.draw_figures(edit stage, current)
+  scene.draw_song(edit stage, current)
   lane.draw(edit stage, current)
   paint.key_help(edit stage, [
     ("Space", "clap"),

@@ -54,6 +54,11 @@ fn Player.perform(edit self, count: Size) {
 
 fn Player.sees(self, text: Str) -> Bool { @screen.contains(text) }
 
+fn Player.reads(self, column: Size, row: Size, width: Size) -> Text {
+  line = @screen.lines()[row].pad_end(80).char_list()
+  line[column..column + width].map(char => "{char}").join("")
+}
+
 test "the menu lists the songs, and wraps around" {
   var player = Player.new()
   expect songs.all.all(song => player.sees(song.title))
@@ -64,9 +69,7 @@ test "the menu lists the songs, and wraps around" {
 test "a beat is due when it sits under the mark" {
   var player = Player.in_song(0)
   player.wait_for_beat()
-  lines = player.screen.lines()
-  expect lines[19].char_list()[16] == '▼'
-    and lines[20].char_list()[14..19] == ['[', 'S', 'P', 'C', ']']
+  expect player.reads(16, 19, 1) == "▼" and player.reads(14, 20, 5) == "[SPC]"
 }
 
 test "the player is told how each key landed" {
@@ -107,4 +110,21 @@ test "a small terminal gets a message in place of half a game" {
   player.session.resize((columns, rows))
   player.look()
   expect player.sees("enlarge") == (columns < 80 or rows < 24)
+}
+
+test "the table shows each cup at its seat and the right way up, all through a song" {
+  var player = Player.in_song(0)
+  for _ in 0..31 {
+    player.perform(1)
+    player.wait(200ms)
+    for seat, (column, row) in [(24, 13), (33, 11), (33, 7), (24, 5), (15, 7), (15, 11)] {
+      cup = player.game().play.circle.cups[seat]
+      letter = Char("YABCDE"[cup.owner])
+      if cup.is_upright {
+        expect player.reads(column - 2, row, 5) == "\\ {letter} /"
+      } else {
+        expect player.reads(column - 2, row + 1, 5) == "/ {letter} \\"
+      }
+    }
+  }
 }
