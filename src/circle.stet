@@ -28,6 +28,11 @@ pub type Trick = plain | flip | swap
 // All that happens on one beat: the person at `seat` does `trick`, and then everyone does `step`.
 pub data Move { step: Step, seat: Seat = player, trick: Trick = :plain }
 
+// Returns the trick that one person does on this move.
+pub fn Move.trick_by(self, seat: Seat) -> Trick {
+  if seat == @seat { @trick } else { :plain }
+}
+
 // Returns where this move takes the cup that was at `from`.
 pub fn Move.destination(self, from: Seat) -> Seat {
   traded = @after_trick(from)

@@ -26,8 +26,7 @@ pub fn draw_song(edit frame: Frame, current: Game) {
   last_move = current.play.moves.last()
   for seat in seats {
     if last_move is some(move) and current.since_move < gesture_time {
-      trick = if move.seat == seat { move.trick } else { :plain }
-      (face, call) = gesture(trick, move.step)
+      (face, call) = gesture(move.trick_by(seat), move.step)
       draw_friend(edit frame, seat, face, call)
     } else {
       draw_friend(edit frame, seat, "(o_o)", "")

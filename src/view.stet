@@ -6,6 +6,7 @@ import ./game { Game }
 import ./lane
 import ./menu
 import ./paint
+import ./panels
 import ./performance { Action }
 import ./scene
 
@@ -72,6 +73,8 @@ fn draw(edit frame: Frame, state: App) {
 fn draw_game(edit stage: Frame, current: Game) {
   lane.draw_figures(edit stage, current)
   scene.draw_song(edit stage, current)
+  panels.draw_routines(edit stage, current)
+  panels.draw_forecast(edit stage, current)
   lane.draw(edit stage, current)
   paint.key_help(edit stage, [
     ("Space", "clap"),

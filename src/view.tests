@@ -128,3 +128,59 @@ test "the table shows each cup at its seat and the right way up, all through a s
     }
   }
 }
+
+test "each friend does the trick that their routine shows, on the marked beat" {
+  var player = Player.in_song(4), tricks_seen = 0
+  for at in 0..16 {
+    column = 56 + 3 * (at % 8)
+    expect player.reads(column, 3, 1) == "▼"
+    player.perform(1)
+    move = player.game().play.moves[at]
+    if move.seat == 0 { continue }
+    expect player.reads(column, 4 + move.seat, 1) == if move.trick is :flip { "↕" } else { "×" }
+    expect player.sees("{player.reads(49, 4 + move.seat, 3).trim()} {move.trick.name}!")
+    tricks_seen += 1
+  }
+
+  expect tricks_seen == 10
+}
+
+test "the first song points to each winning choice, and the last of them shows every cup home" {
+  var player = Player.in_song(0)
+  round = player.game().play.round
+  for bar, trick in round.choices_in(round.winning_moves) {
+    expect player.reads(54, 13 + Int(trick), 1) == "»" and player.screen.count("»") == 1
+    if bar == 3 { expect player.sees(`» \Y/ \A/ \B/ \C/ \D/ \E/`) }
+    player.perform(8)
+  }
+}
+
+test "later songs give less away" {
+  expect Player.in_song(1).sees("Swap ") and not Player.in_song(1).sees("»")
+  expect Player.in_song(3).sees("Pass ") and not Player.in_song(3).sees("Swap ")
+}
+
+test "a slip hides the forecast until the next hit" {
+  var player = Player.in_song(0)
+  player.wait_for_beat()
+  player.wait(200ms)
+  expect player.sees("lost track") and not player.sees("Pass ")
+  player.perform(1)
+  expect player.sees("Pass ")
+}
+
+test "the hardest song can be won from what's on the screen" {
+  var player = Player.in_song(4)
+  for _ in 0..10 {
+    player.perform(7)
+    keys = List.filled_by(6, seat => player.reads(56 + 4 * seat, 15, 3))
+    cups = List.filled_by(6, seat => player.reads(56 + 4 * seat, 13, 3))
+    held = keys.find("F,S") else panic("the held cup isn't marked")
+    incoming = keys.find(" S ") else panic("the incoming cup isn't marked")
+    sends_one_home = cups[held][1] == "YABCDE"[incoming] or cups[incoming][1] == "YABCDE"[held]
+    player.wait_for_beat()
+    player.press(if sends_one_home { "s" } else if cups[held].starts_with("/") { "f" } else { "p" })
+  }
+
+  expect player.game().play.circle.is_home()
+}
