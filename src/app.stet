@@ -1,13 +1,15 @@
-// The whole program's state: the chosen song, and the game if one is under way.
+// The whole program's state: the chosen song, the best scores, and the game if one is under way.
 import random { Rng }
 import ./forecast
 import ./game { Game }
+import ./pour { Score }
 import ./songs
 
 pub type App {
   rng: Rng,
   clock: Duration = 0s,
   pub readonly selected: Size = 0,
+  pub readonly best_by_song: Map<Size, Score> = Map(),
   pub game: Game? = none,
 }
 
@@ -21,8 +23,24 @@ pub fn App.deal(edit self) {
   @game = Game.new(song, forecast.readable_deal(song, edit @rng))
 }
 
+// Plays the same round again.
+pub fn App.retry(edit self) {
+  if @game is some(last) { @game = Game.new(last.song, last.play.round) }
+}
+
+pub fn App.earns_next_song(self, score: Score) -> Bool {
+  score.is_win and @selected + 1 < songs.all.size
+}
+
 // Catches up with `now`, which is how long the program has been running.
 pub fn App.advance_to(edit self, now: Duration) {
   if edit @game is some(current) { current.advance(now - @clock) }
   @clock = now
+  if @game is some(current) and current.phase() is :results(score) { @record(score) }
+}
+
+// Stars come first, so that a well-timed loss never replaces a win.
+fn App.record(edit self, score: Score) {
+  edit best = @best_by_song.get_or_insert(@selected, score)
+  if (score.stars(), score.total()) > (best.stars(), best.total()) { best = score }
 }

@@ -1,12 +1,24 @@
 // A performance as the screen presents it, with the clock that its animations follow.
+import ./circle { seat_count }
 import ./performance { Action, Performance }
+import ./pour { Score }
 import ./rounds { Round }
 import ./songs { Song }
+
+// The quiet between the last beat and the first pour.
+const suspense = 900ms
+const time_per_pour = 650ms
+
+pub type Phase =
+  | song
+  | pouring(Int)  // at this seat
+  | results(Score)
 
 pub type Game {
   pub readonly song: Song,
   pub readonly play: Performance,
   pub readonly since_move: Duration = 0s,
+  pub shows_answer: Bool = false,
 }
 
 pub fn Game.new(take song: Song, take round: Round) -> Game {
@@ -27,3 +39,9 @@ pub fn Game.press(edit self, action: Action) {
 
 // Returns the beat that's coming, or the last one when the song is over.
 pub fn Game.current_beat(self) -> Size { min(@play.moves.size, @song.beat_count() - 1) }
+
+pub fn Game.phase(self) -> Phase {
+  if not @play.is_over() or @since_move < suspense { return :song }
+  seat = (@since_move - suspense) / time_per_pour
+  if seat < seat_count { :pouring(seat) } else { :results(pour.score(@play)) }
+}

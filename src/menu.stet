@@ -1,7 +1,11 @@
 // The first screen: how to play, and the list of songs.
 import extra/tui { Frame }
 import ./app { App }
+import ./circle { Circle }
+import ./friends
 import ./paint { badge, bold, centered, ink }
+import ./results
+import ./scene
 import ./songs
 
 const instructions = """
@@ -17,6 +21,12 @@ const choices = [
 
 pub fn draw(edit frame: Frame, state: App) {
   centered(edit frame, 40, 1, "T H E   C U P   C O M E S   A R O U N D", bold(paint.lemon))
+  for seat, cup in Circle.home().cups {
+    for down, line in scene.outline(cup) {
+      centered(edit frame, 20 + 8 * seat, 3 + down, line, bold(friends.at_seat[seat].color))
+    }
+  }
+
   centered(
     edit frame,
     40,
@@ -36,6 +46,9 @@ pub fn draw(edit frame: Frame, state: App) {
     style = if index == state.selected { badge(paint.lemon) } else { ink(paint.white) }
     tempos = "{song.first_tempo}-{song.last_tempo} bpm"
     frame.put(17, 17 + index, " ♪ {song.title.pad_end(17)}{tempos.pad_start(11)} ", style)
+    if state.best_by_song.get(index) is some(best) {
+      frame.put(51, 17 + index, "{results.stars(best)} {best.total()}", bold(paint.lemon))
+    }
   }
 
   paint.key_help(edit frame, [("↑↓", "choose a song"), ("Enter", "play"), ("Q", "quit")])

@@ -19,7 +19,7 @@ table symbol(trick: Trick, step: Step) -> Str {
   :plain | :pass => "→"
 }
 
-table choice_name(trick: Trick) -> Str {
+pub table choice_name(trick: Trick) -> Str {
   :plain => "Pass"
   :flip  => "Flip"
   :swap  => "Swap"
@@ -55,6 +55,8 @@ fn part_in(beat: Beat, seat: Seat) -> (Text, Bool) {
 }
 
 pub fn draw_forecast(edit frame: Frame, current: Game) {
+  (now, beats_left) = (current.play.circle, current.play.beats_left())
+  at_choice = forecast.at_next_choice(now, beats_left) else return
   frame.put(left, 11, "AT THE POUR, if you next…", bold(paint.white))
   if current.play.tally.is_off_beat() {
     frame.put(left, 13, "You've lost track of the cups.", ink(paint.bad))
@@ -66,8 +68,6 @@ pub fn draw_forecast(edit frame: Frame, current: Game) {
     frame.put(seat_column(seat), 12, friend.name, ink(friend.color))
   }
 
-  (now, beats_left) = (current.play.circle, current.play.beats_left())
-  at_choice = forecast.at_next_choice(now, beats_left) else return
   for index, trick in Trick.all {
     if current.song.help is :forecast and trick is not :plain { continue }
     is_advised = current.song.help is :coach and forecast.advice(now, beats_left) == trick

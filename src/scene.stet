@@ -1,9 +1,10 @@
 // The table from above, with the friends around it and the cups sliding between them.
 import extra/tui { Color, Frame, Style }
-import ./circle { Cup, Move, Seat, Step, Trick, seats }
+import ./circle { Circle, Cup, Move, Seat, Step, Trick, seats }
 import ./friends
 import ./game { Game }
 import ./paint { bold, centered, ink }
+import ./pour { Serving }
 
 const cloth: Color = :numbered(237)
 const slide_time = 180ms
@@ -48,6 +49,58 @@ table gesture(trick: Trick, step: Step) -> (Str, Str) {
   :plain | :clap => ("*(^o^)*", "")
   :plain | :flip => (`\(^o^)/`, "")
   :plain | :pass => ("~(^_^)~", "")
+}
+
+// The jug is at seat `jug_at`, and has been to those before it.
+pub fn draw_pour(edit frame: Frame, circle: Circle, jug_at: Int) {
+  draw_table(edit frame)
+  for seat in seats {
+    cup = circle.cups[seat]
+    draw_cup(edit frame, cup_spots[seat], cup, outline(cup))
+    if seat > jug_at {
+      draw_friend(edit frame, seat, "(o_o)", "")
+      continue
+    }
+
+    served = pour.serving(circle, seat)
+    (face, call) = reaction(served)
+    draw_friend(edit frame, seat, face, call)
+    draw_lemonade(edit frame, seat, cup, served)
+  }
+
+  if cup_spots.get(jug_at) is some((column, row)) { draw_jug(edit frame, column, row) }
+}
+
+// The jug pours from whichever side keeps it over the table, and clear of anyone's face.
+fn draw_jug(edit frame: Frame, cup_column: Int, cup_row: Int) {
+  style = on_cloth(paint.lemon)
+  if cup_column > middle_column {
+    frame.put(cup_column - 7, cup_row - 1, "╭███▀──╮", style)
+    frame.put(cup_column - 7, cup_row, "╰███", style)
+  } else {
+    frame.put(cup_column, cup_row - 1, "╭──▀███╮", style)
+    frame.put(cup_column + 4, cup_row, "███╯", style)
+  }
+}
+
+table reaction(served: Serving) -> (Str, Str) {
+  :own_cup      => (`\(^o^)/`, "yum!")
+  :borrowed_cup => ("(o_O)", "huh?")
+  :wet_lap      => ("(>_<)", "eek!")
+}
+
+fn draw_lemonade(edit frame: Frame, seat: Seat, cup: Cup, served: Serving) {
+  (column, row) = cup_spots[seat]
+  if served is not :wet_lap {
+    return centered(edit frame, column, row, " {friends.initial(cup)} ", paint.badge(paint.lemon))
+  }
+
+  for (across, down, splash) in [(-3, 0, ".'"), (2, 0, "'."), (-4, 1, "~~"), (3, 1, "~~")] {
+    frame.put(column + across, row + down, splash, on_cloth(paint.lemon))
+  }
+
+  (lap_column, face_row) = face_spots[seat]
+  centered(edit frame, lap_column, face_row + 2, "':'.':'", bold(paint.lemon))
 }
 
 // The table is an ellipse, drawn in half rows.
@@ -96,7 +149,7 @@ fn slide(start: Int, end: Int, elapsed: Duration) -> Int {
   (slide_time * start + elapsed * (end - start) + slide_time / 2) / slide_time
 }
 
-fn outline(cup: Cup) -> [Text; 2] {
+pub fn outline(cup: Cup) -> [Text; 2] {
   letter = friends.initial(cup)
   if cup.is_upright { ["\\ {letter} /", `\_/`] } else { [`/¯\`, "/ {letter} \\"] }
 }

@@ -2,15 +2,26 @@
 import extra/term_ui as ui
 import extra/tui { Frame, Key }
 import ./app { App }
+import ./circle { seat_count }
 import ./game { Game }
 import ./lane
 import ./menu
 import ./paint
 import ./panels
 import ./performance { Action }
+import ./pour { Score }
+import ./results
 import ./scene
 
 const frame_time = 18ms
+
+const song_keys = [
+  ("Space", "clap"),
+  ("F", "flip"),
+  ("P", "pass"),
+  ("S", "swap hands"),
+  ("Q", "quit"),
+]
 
 table action_for(key: Key) -> Action? {
   :char(' ') or :down  => :clap
@@ -38,7 +49,24 @@ pub fn show(edit state: App) {
 fn handle_key(edit state: App, key: Key) {
   if key is :char('q') { return ui.quit() }
   edit current = state.game else return handle_menu_key(edit state, key)
-  if action_for(key) is some(action) { current.press(action) }
+  match current.phase() {
+    :song => if action_for(key) is some(action) { current.press(action) }
+    :pouring(_) => {}
+    :results(_) if key is :char('a') => current.shows_answer = true
+    :results(score) => handle_results_key(edit state, key, score)
+  }
+}
+
+fn handle_results_key(edit state: App, key: Key, score: Score) {
+  match key {
+    :enter => {
+      if state.earns_next_song(score) { state.select(1) }
+      state.deal()
+    }
+    :char('r') => state.retry()
+    :char('m') | :escape => state.game = none
+    else => {}
+  }
 }
 
 fn handle_menu_key(edit state: App, key: Key) {
@@ -62,7 +90,7 @@ fn draw(edit frame: Frame, state: App) {
   var stage = Frame.new((paint.columns, paint.rows))
   paint.clear(edit stage)
   if state.game is some(current) {
-    draw_game(edit stage, current)
+    draw_game(edit stage, state, current)
   } else {
     menu.draw(edit stage, state)
   }
@@ -70,17 +98,28 @@ fn draw(edit frame: Frame, state: App) {
   frame.put_frame((frame.columns - paint.columns) / 2, (frame.rows - paint.rows) / 2, stage)
 }
 
-fn draw_game(edit stage: Frame, current: Game) {
+fn draw_game(edit stage: Frame, state: App, current: Game) {
   lane.draw_figures(edit stage, current)
-  scene.draw_song(edit stage, current)
-  panels.draw_routines(edit stage, current)
-  panels.draw_forecast(edit stage, current)
-  lane.draw(edit stage, current)
-  paint.key_help(edit stage, [
-    ("Space", "clap"),
-    ("F", "flip"),
-    ("P", "pass"),
-    ("S", "swap hands"),
-    ("Q", "quit"),
-  ])
+  match current.phase() {
+    :song => {
+      scene.draw_song(edit stage, current)
+      panels.draw_routines(edit stage, current)
+      panels.draw_forecast(edit stage, current)
+      lane.draw(edit stage, current)
+      paint.key_help(edit stage, song_keys)
+    }
+    :pouring(seat) => scene.draw_pour(edit stage, current.play.circle, seat)
+    :results(score) => {
+      scene.draw_pour(edit stage, current.play.circle, seat_count)
+      results.draw(edit stage, current)
+      onward = if state.earns_next_song(score) { "next song" } else { "new round" }
+      paint.key_help(edit stage, [
+        ("Enter", onward),
+        ("R", "retry"),
+        ("A", "show an answer"),
+        ("M", "menu"),
+        ("Q", "quit"),
+      ])
+    }
+  }
 }

@@ -184,3 +184,47 @@ test "the hardest song can be won from what's on the screen" {
 
   expect player.game().play.circle.is_home()
 }
+
+test "each win leads to the next song, and the menu keeps the scores" {
+  set_time_limit(120s)
+  var player = Player.in_song(0)
+  for song in songs.all {
+    expect player.sees(song.title)
+    player.perform(song.beat_count())
+    player.wait(6s)
+    expect player.sees("Every cup came home!") and player.screen.count("yum!") == 6
+    player.press("\r")
+  }
+
+  expect player.sees("The Big Squeeze")
+  player.wait(1m)
+  player.press("m")
+  expect player.screen.count("★ ★ ★  1900") == 5
+}
+
+test "the jug goes round a seat at a time, and late keys don't skip it" {
+  var player = Player.in_song(0)
+  player.perform(32)
+  player.wait(1s)
+  for served in 1..=6 {
+    player.press(" p\r")
+    expect player.screen.count("yum!") == served and not player.sees("Score")
+    player.wait(650ms)
+  }
+
+  expect player.sees("Score")
+}
+
+test "a lost round shows who got wet, offers an answer, and can be tried again" {
+  var player = Player.in_song(0)
+  round = player.game().play.round
+  player.wait(40s)
+  wet_laps = player.game().play.circle.cups.count(cup => not cup.is_upright)
+  expect wet_laps > 0 and player.screen.count("eek!") == wet_laps
+  expect player.sees("Oh no! {wet_laps} wet lap") and player.sees("☆ ☆ ☆")
+  expect player.sees("You chose     Pass  Pass  Pass  Pass") and not player.sees("One way home")
+  player.press("a")
+  expect player.sees("One way home") and player.sees("Flip") and player.sees("new round")
+  player.press("r")
+  expect player.sees("get ready") and player.game().play.round == round
+}
