@@ -5,6 +5,9 @@ import ./game { Game }
 import ./pour { Score }
 import ./songs
 
+// A longer gap between frames means that the program was suspended, or the terminal was stuck.
+const longest_frame = 1s
+
 pub type App {
   rng: Rng,
   clock: Duration = 0s,
@@ -32,8 +35,13 @@ pub fn App.earns_next_song(self, score: Score) -> Bool {
   score.is_win and @selected + 1 < songs.all.size
 }
 
+pub fn App.pause(edit self) {
+  if edit @game is some(current) { current.pause() }
+}
+
 // Catches up with `now`, which is how long the program has been running.
 pub fn App.advance_to(edit self, now: Duration) {
+  if now - @clock > longest_frame { @pause() }
   if edit @game is some(current) { current.advance(now - @clock) }
   @clock = now
   if @game is some(current) and current.phase() is :results(score) { @record(score) }

@@ -8,9 +8,11 @@ import ./songs { Song }
 // The quiet between the last beat and the first pour.
 const suspense = 900ms
 const time_per_pour = 650ms
+const time_to_get_ready = 2s
 
 pub type Phase =
   | song
+  | paused
   | pouring(Int)  // at this seat
   | results(Score)
 
@@ -18,6 +20,7 @@ pub type Game {
   pub readonly song: Song,
   pub readonly play: Performance,
   pub readonly since_move: Duration = 0s,
+  is_paused: Bool = false,
   pub shows_answer: Bool = false,
 }
 
@@ -26,6 +29,7 @@ pub fn Game.new(take song: Song, take round: Round) -> Game {
 }
 
 pub fn Game.advance(edit self, elapsed: Duration) {
+  if @is_paused { return }
   played = @play.moves.size
   @play.advance(elapsed)
   @since_move = if @play.moves.size > played { 0s } else { @since_move + elapsed }
@@ -37,10 +41,18 @@ pub fn Game.press(edit self, action: Action) {
   if @play.moves.size > played { @since_move = 0s }
 }
 
+pub fn Game.pause(edit self) { @is_paused = not @play.is_over() }
+
+pub fn Game.resume(edit self) {
+  @is_paused = false
+  @play.lead_in(time_to_get_ready)
+}
+
 // Returns the beat that's coming, or the last one when the song is over.
 pub fn Game.current_beat(self) -> Size { min(@play.moves.size, @song.beat_count() - 1) }
 
 pub fn Game.phase(self) -> Phase {
+  if @is_paused { return :paused }
   if not @play.is_over() or @since_move < suspense { return :song }
   seat = (@since_move - suspense) / time_per_pour
   if seat < seat_count { :pouring(seat) } else { :results(pour.score(@play)) }

@@ -64,7 +64,8 @@ fn draw_mark(edit frame: Frame, current: Game) {
 
 fn feedback(current: Game) -> (Str, Color) {
   tally = current.play.tally
-  last = tally.grades.last() else return ("get ready", paint.white)
+  if current.play.is_leading_in { return ("get ready", paint.white) }
+  last = tally.grades.last() else panic("a lead-in ends only with a beat")
   if tally.is_off_beat() and last.points > 0 { return ("off the beat", paint.bad) }
   if current.since_move < flash_time { verdict(last) } else { ("", paint.white) }
 }

@@ -24,6 +24,7 @@ pub type Performance {
   pub readonly moves: List<Move> = [],
   pub readonly circle: Circle,
   pub readonly tally: Tally = Tally.new(),
+  pub readonly is_leading_in: Bool = true,
 }
   claim @moves.size <= @round.beats.size and @beat_times.size == @round.beats.size
   // Each beat that has been played was judged once.
@@ -55,6 +56,12 @@ pub fn Performance.advance(edit self, elapsed: Duration) {
   }
 }
 
+// Winds the clock back if need be, so that the next beat is at least `lead` away.
+pub fn Performance.lead_in(edit self, lead: Duration) {
+  if @next_beat_time() is some(due) { @time = min(@time, due - lead) }
+  @is_leading_in = true
+}
+
 pub fn Performance.press(edit self, action: Action) {
   // A key plays one beat at most, and a choice is a flip or a swap just if that was the key.
   spec at = old @moves.size
@@ -66,8 +73,8 @@ pub fn Performance.press(edit self, action: Action) {
 
   due = @next_beat_time() else return
   grade = timing.grade(@time - due) else {
-    // Tapping along with the count-in is free.
-    if not @moves.is_empty() { @tally.add_stray() }
+    // Tapping along with the count-in, or after a pause, is free.
+    if not @is_leading_in { @tally.add_stray() }
     return
   }
 
@@ -82,4 +89,5 @@ fn Performance.play_beat(edit self, trick: Trick, grade: Grade) {
   @circle = @circle.after(move)
   @moves.push(move)
   @tally.add(grade)
+  @is_leading_in = false
 }

@@ -9,7 +9,6 @@ import ./menu
 import ./paint
 import ./panels
 import ./performance { Action }
-import ./pour { Score }
 import ./results
 import ./scene
 
@@ -20,6 +19,7 @@ const song_keys = [
   ("F", "flip"),
   ("P", "pass"),
   ("S", "swap hands"),
+  ("Enter", "pause"),
   ("Q", "quit"),
 ]
 
@@ -32,8 +32,6 @@ table action_for(key: Key) -> Action? {
 }
 
 pub fn show(edit state: App) {
-  if state.game is not none and ui.every("frame", frame_time) { state.advance_to(ui.elapsed()) }
-
   ui.intercept_keys(event => {
     :key(key, :plain) = event else return false
 
@@ -43,26 +41,39 @@ pub fn show(edit state: App) {
     true
   })
 
-  ui.canvas((edit frame) => draw(edit frame, state))
+  ui.with_size((columns, rows) => {
+    is_moving = state.game is some(current) and current.phase() is :song | :pouring(_)
+    if is_moving and ui.every("frame", frame_time) {
+      if not has_room(columns, rows) { state.pause() }
+      state.advance_to(ui.elapsed())
+    }
+
+    ui.canvas((edit frame) => draw(edit frame, state))
+  })
 }
+
+fn has_room(columns: Size, rows: Size) -> Bool { columns >= paint.columns and rows >= paint.rows }
 
 fn handle_key(edit state: App, key: Key) {
   if key is :char('q') { return ui.quit() }
   edit current = state.game else return handle_menu_key(edit state, key)
   match current.phase() {
+    :song if key is :escape | :enter => current.pause()
     :song => if action_for(key) is some(action) { current.press(action) }
+    :paused if key is :escape | :enter => current.resume()
+    :paused => handle_leaving_key(edit state, key)
     :pouring(_) => {}
     :results(_) if key is :char('a') => current.shows_answer = true
-    :results(score) => handle_results_key(edit state, key, score)
-  }
-}
-
-fn handle_results_key(edit state: App, key: Key, score: Score) {
-  match key {
-    :enter => {
+    :results(score) if key is :enter => {
       if state.earns_next_song(score) { state.select(1) }
       state.deal()
     }
+    :results(_) => handle_leaving_key(edit state, key)
+  }
+}
+
+fn handle_leaving_key(edit state: App, key: Key) {
+  match key {
     :char('r') => state.retry()
     :char('m') | :escape => state.game = none
     else => {}
@@ -81,7 +92,7 @@ fn handle_menu_key(edit state: App, key: Key) {
 // Draws on a stage of a fixed size, in the middle of the terminal.
 fn draw(edit frame: Frame, state: App) {
   paint.clear(edit frame)
-  if frame.columns < paint.columns or frame.rows < paint.rows {
+  if not has_room(frame.columns, frame.rows) {
     frame.put(0, 0, "Please enlarge the terminal", paint.bold(paint.white))
     frame.put(0, 1, "to {paint.columns} by {paint.rows}. Q quits.", paint.bold(paint.white))
     return
@@ -107,6 +118,15 @@ fn draw_game(edit stage: Frame, state: App, current: Game) {
       panels.draw_forecast(edit stage, current)
       lane.draw(edit stage, current)
       paint.key_help(edit stage, song_keys)
+    }
+    :paused => {
+      paint.centered(edit stage, paint.columns / 2, 11, "  P A U S E D  ", paint.badge(paint.lemon))
+      paint.key_help(edit stage, [
+        ("Enter", "resume"),
+        ("R", "retry"),
+        ("M", "menu"),
+        ("Q", "quit"),
+      ])
     }
     :pouring(seat) => scene.draw_pour(edit stage, current.play.circle, seat)
     :results(score) => {

@@ -228,3 +228,42 @@ test "a lost round shows who got wet, offers an answer, and can be tried again" 
   player.press("r")
   expect player.sees("get ready") and player.game().play.round == round
 }
+
+test "no kind of pause costs a beat or the round" {
+  var player = Player.in_song(0)
+  player.perform(7)
+  player.wait_for_beat()
+  match each(0..4) {
+    0 => player.press("\r")
+    1 => player.press("\x1b")
+    2 => player.session.advance(1m)  // as after Ctrl-Z
+    else => {
+      player.session.resize((60, 20))
+      player.look()  // The real loop redraws at a resize, which is when the view learns its size.
+    }
+  }
+
+  player.wait(5s)
+  player.session.resize((80, 24))
+  player.press("s")
+  expect player.sees("P A U S E D")
+  player.press("\r ")
+  play = player.game().play
+  expect player.sees("get ready") and play.next_beat_time() == play.time + 2s
+  player.perform(25)
+  player.wait(6s)
+  expect player.sees("Every cup came home!") and player.sees("timing 100%")
+}
+
+test "no keys at any times get the game stuck" (steps: List<(u8, u8)>) {
+  set_time_limit(120s)
+  keys = [" ", "f", "p", "s", "\r", "\x1b", "r", "m", "a", "\x1b[A", "é"]
+  var player = Player.in_song(0)
+  for (key, delay) in steps {
+    player.wait(10ms * delay)
+    player.press(keys[key % keys.size])
+  }
+
+  player.press("q")
+  expect player.session.has_quit()
+}
