@@ -75,11 +75,11 @@ pub fn draw_pour(edit frame: Frame, circle: Circle, jug_at: Int) {
 fn draw_jug(edit frame: Frame, cup_column: Int, cup_row: Int) {
   style = on_cloth(paint.lemon)
   if cup_column > middle_column {
-    frame.put(cup_column - 7, cup_row - 1, "╭███▀──╮", style)
-    frame.put(cup_column - 7, cup_row, "╰███", style)
+    frame.put(cup_column - 5, cup_row - 1, "╭██▀─╮", style)
+    frame.put(cup_column - 5, cup_row, "╰██", style)
   } else {
-    frame.put(cup_column, cup_row - 1, "╭──▀███╮", style)
-    frame.put(cup_column + 4, cup_row, "███╯", style)
+    frame.put(cup_column, cup_row - 1, "╭─▀██╮", style)
+    frame.put(cup_column + 3, cup_row, "██╯", style)
   }
 }
 
@@ -100,7 +100,10 @@ fn draw_lemonade(edit frame: Frame, seat: Seat, cup: Cup, served: Serving) {
   }
 
   (lap_column, face_row) = face_spots[seat]
-  centered(edit frame, lap_column, face_row + 2, "':'.':'", bold(paint.lemon))
+  lap_row = face_row + 2
+  is_under_table = is_on_table(lap_column - middle_column, 2 * (lap_row - middle_row))
+  style = if is_under_table { on_cloth(paint.lemon) } else { bold(paint.lemon) }
+  centered(edit frame, lap_column, lap_row, "':'.':'", style)
 }
 
 // The table is an ellipse, drawn in half rows.

@@ -128,7 +128,10 @@ fn draw_game(edit stage: Frame, state: App, current: Game) {
         ("Q", "quit"),
       ])
     }
-    :pouring(seat) => scene.draw_pour(edit stage, current.play.circle, seat)
+    :pouring(seat) => {
+      scene.draw_pour(edit stage, current.play.circle, seat)
+      stage.put(panels.left, 9, "Here comes the lemonade…", paint.bold(paint.lemon))
+    }
     :results(score) => {
       scene.draw_pour(edit stage, current.play.circle, seat_count)
       results.draw(edit stage, current)
