@@ -2,6 +2,7 @@
 import sockets { FakeSignals }
 import system { FakeEnv, FakeLog, FakeStdin, FakeStdout }
 import unix { FakeTerminal }
+import ./songs
 
 with Env = FakeEnv.new(),
   Log = FakeLog.new(),
@@ -35,4 +36,16 @@ test "the terminal is put back after SIGTERM" {
 test "it says so if there's no terminal" {
   Terminal.attached = false
   expect main() == 1 and Log.lines.any(line => line.contains("can't use the terminal"))
+}
+
+test "a whole song is won on the terminal's own clock" {
+  run_as_written()  // If a key were lost, the round would rightly be lost too.
+  set_time_limit(120s)
+  Env.arguments = ["--seed", "3"]
+  Stdin.after(1s, "\r")
+  keys = "   p  ff   p  fp   p  fs   p  fp"
+  for at, time in songs.all[0].beat_times() { Stdin.after(1s + time, keys[at..at + 1]) }
+  Stdin.after(40s, "q")
+  expect main() == 0
+  expect Stdout.out.contains("Every cup came home!") and Stdout.out.contains("1900")
 }
