@@ -19,3 +19,16 @@
 5. Only my choices change where the cups end. Clumsy timing on another beat never spoils a round.
 6. A lap gets wet only under an upside-down cup, and always does there.
 7. Every beat is judged once, and a key pressed between beats never improves my timing.
+
+## Other rules
+- A key within 60 ms of its beat is perfect (100%), within 120 ms good (75%), and within 180 ms
+  early or late (40%). Timing is the average over the beats, and each stray key adds a zero to it.
+- The first key in a beat's window settles that beat. A wrong one scores nothing, and a clap on a
+  choice is a plain pass.
+- Stray keys are free during the count-in, after a pause until the next beat, and after the last beat.
+- A miss, a wrong key or a stray key ends the streak, and hides the forecast until the next hit.
+- A pause hides the table, and the next beat comes at least two seconds after it ends.
+- The game pauses by itself if the terminal is too small, or if it's held up for over a second.
+- Cups start scrambled, wherever building the round backward left them.
+- In the first three songs, only two, three and four of the friends have a trick in their routines.
+- Any song can be played at once. Best scores rank by stars and then by points, and aren't saved.
