@@ -1,5 +1,4 @@
 // The six cups on the table, and what one beat does to them.
-import arrays
 
 pub const seat_count = 6
 
@@ -62,6 +61,10 @@ fn Cup.flipped(self, times: Int) -> Cup {
   Cup { ..self, is_upright: @is_upright == (times % 2 == 0) }
 }
 
+fn cups_by_seat(cup_at: fn(Seat) -> Cup) -> [Cup; 6] {
+  [cup_at(0), cup_at(1), cup_at(2), cup_at(3), cup_at(4), cup_at(5)]
+}
+
 // The cup that sits before each seat.
 pub type Circle { pub readonly cups: [Cup; 6] }
   // No cup is lost or duplicated.
@@ -70,7 +73,7 @@ pub type Circle { pub readonly cups: [Cup; 6] }
 pub fn Circle.home() -> Circle {
   claim result.is_home()
 
-  Circle { cups: arrays.map(seats, owner => Cup { owner, is_upright: true }) }
+  Circle { cups: cups_by_seat(owner => Cup { owner, is_upright: true }) }
 }
 
 pub fn Circle.is_home(self) -> Bool {
@@ -86,7 +89,7 @@ pub fn Circle.after(self, move: Move) -> Circle {
   }
 
   Circle {
-    cups: arrays.map(seats, to => {
+    cups: cups_by_seat(to => {
       from = move.origin(to)
       @cups[from].flipped(move.flips(from))
     }),
@@ -97,9 +100,7 @@ pub fn Circle.after(self, move: Move) -> Circle {
 pub fn Circle.before(self, move: Move) -> Circle {
   claim result.after(move) == self
 
-  Circle {
-    cups: arrays.map(seats, from => @cups[move.destination(from)].flipped(move.flips(from))),
-  }
+  Circle { cups: cups_by_seat(from => @cups[move.destination(from)].flipped(move.flips(from))) }
 }
 
 // Returns the circle that `moves` turn into this one, by undoing them from the last to the first.
