@@ -35,18 +35,23 @@ pub fn draw(edit frame: Frame, current: Game) {
   frame.put(0, rail, "─".repeat(paint.columns), ink(paint.faint))
   draw_mark(edit frame, current)
 
-  for count in 1..songs.count_in {
-    wait = play.beat_times[0] - current.song.beat_length(0) * count - play.time
-    if wait >= 0s {
-      centered(edit frame, column_for(wait), rail, " {count} ", bold(paint.white))
-    }
-  }
+  // The clock alone doesn't say, since a pause can wind it back to before the first beat.
+  if play.moves.is_empty() { draw_count_in(edit frame, current) }
 
   for at in play.moves.size..play.round.beats.size {
     column = column_for(play.beat_times[at] - play.time)
     Cue { name, key, color } = cue(play.round.beats[at])
     centered(edit frame, column, rail, key, badge(color))
     centered(edit frame, column, rail + 1, name, ink(color))
+  }
+}
+
+fn draw_count_in(edit frame: Frame, current: Game) {
+  for count in 1..songs.count_in {
+    wait = current.play.beat_times[0] - current.song.beat_length(0) * count - current.play.time
+    if wait >= 0s {
+      centered(edit frame, column_for(wait), rail, " {count} ", bold(paint.white))
+    }
   }
 }
 

@@ -67,3 +67,10 @@ test "the figures follow the bar and its tempo" {
 
   expect player.sees("bar 4/4     84 bpm")
 }
+
+test "a pause just after the first beat doesn't bring back a count to a beat that's gone" {
+  var player = Player.in_song(each(0, 4))
+  player.perform(1)
+  player.press("\r\r")
+  expect player.sees("get ready") and not player.reads(0, 20, 80).contains("1")
+}
