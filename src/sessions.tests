@@ -1,28 +1,35 @@
 // A player for the tests of the screen. A Session runs the view with no terminal.
 import extra/term_ui as ui
+import extra/tui { Color, Frame }
 import ./app { App }
+import ./circle { Trick }
 import ./game { Game }
 import ./helpers
 import ./view
 
-pub data Player { state: App, session: ui.Session, screen: Text = "" }
+pub data Player {
+  state: App,
+  session: ui.Session,
+  frame: Frame = Frame.new((0, 0)),
+  screen: Text = "",
+}
 
-pub fn Player.new() -> Player {
-  var player = Player { state: App.new(1), session: ui.Session.new((80, 24)) }
+pub fn Player.new(seed: u64 = 1) -> Player {
+  var player = Player { state: App.new(seed), session: ui.Session.new((80, 24)) }
   player.look()
   player
 }
 
-pub fn Player.in_song(index: Size) -> Player {
-  var player = Player.new()
+pub fn Player.in_song(index: Size, seed: u64 = 1) -> Player {
+  var player = Player.new(seed)
   player.press("\x1b[B".repeat(index) + "\r")
   player
 }
 
 pub fn Player.look(edit self) {
-  @screen = @session
-    .render((edit provider) => with ui.View = edit provider { view.show(edit @state) })
-    .text()
+  @frame =
+    @session.render((edit provider) => with ui.View = edit provider { view.show(edit @state) })
+  @screen = @frame.text()
 }
 
 pub fn Player.press(edit self, keys: Str) {
@@ -50,9 +57,20 @@ pub fn Player.wait_for_beat(edit self, offset: Duration = 0s) {
 pub fn Player.perform(edit self, count: Size) {
   round = @game().play.round
   first = @game().play.moves.size
-  for at in first..first + count {
-    @wait_for_beat()
-    @press(helpers.key_for(helpers.action_for(round.beats[at], round.winning_moves[at])))
+  for at in first..first + count { @hit(round.winning_moves[at].trick) }
+}
+
+// Plays the next beat on time, and slips in `trick` if it's a choice.
+pub fn Player.hit(edit self, trick: Trick) {
+  beat = @game().play.beats_left()[0]
+  @wait_for_beat()
+  @press(helpers.key_for(helpers.action_for(beat, beat.move(trick))))
+}
+
+// Plays the next bars on time, with these choices.
+pub fn Player.choose(edit self, choices: [Trick]) {
+  for trick in choices {
+    for _ in 0..8 { @hit(trick) }
   }
 }
 
@@ -61,4 +79,8 @@ pub fn Player.sees(self, text: Str) -> Bool { @screen.contains(text) }
 pub fn Player.reads(self, column: Size, row: Size, width: Size) -> Text {
   line = @screen.lines()[row].pad_end(80).char_list()
   line[column..column + width].map(char => "{char}").join("")
+}
+
+pub fn Player.color_at(self, column: Size, row: Size) -> Color {
+  @frame.runs()[row].flat_map(run => List.filled(run.text.char_count(), run.style.color))[column]
 }

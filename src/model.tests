@@ -1,0 +1,40 @@
+// A plain model of the table, which shares none of the game's code for moving or looking ahead.
+// A cup is its owner's initial, which is a capital if the cup is upright.
+import ./circle { Step, Trick }
+import ./rounds { Round }
+
+pub const initials = "YABCDE"
+
+pub fn is_upright(cup: u8) -> Bool { cup is 'A'..='Z' }
+
+pub fn initial(cup: u8) -> Char {
+  Char(if is_upright(cup) { cup } else { turned(cup) })
+}
+
+fn turned(cup: u8) -> u8 { cup ^ 0x20 }
+
+// Returns the cup at each seat after a round's first beats, given a choice for each bar. Bars with
+// no choice given end in a plain pass.
+pub fn cups_after(round: Round, beats: Size, choices: [Trick]) -> List<u8> {
+  var cups = round.start.cups.map(cup => {
+    if cup.is_upright { initials[cup.owner] } else { turned(initials[cup.owner]) }
+  })
+
+  for at, beat in round.beats[..beats] {
+    (seat, trick, step) = match beat {
+      :fixed(move) => (Int(move.seat), move.trick, move.step)
+      :choice => (0, choices.get(at / 8) else :plain, Step.pass)
+    }
+
+    if trick is :flip { cups[seat] = turned(cups[seat]) }
+    if trick is :swap { cups.swap(seat, (seat + 5) % 6) }
+    if step is :flip { cups = cups.map(turned) }
+    if step is :pass { cups = cups[5..] + cups[..5] }
+  }
+
+  cups
+}
+
+pub fn cups_at_pour(round: Round, choices: [Trick]) -> List<u8> {
+  cups_after(round, round.beats.size, choices)
+}

@@ -1,0 +1,94 @@
+import ./model
+import ./sessions { Player }
+
+const green: Color = :numbered(120)
+const yellow: Color = :numbered(226)
+const red: Color = :numbered(203)
+
+fn expect_row(viewer: Player, row: Size, name: Str, cups: [u8]) {
+  expect viewer.reads(49, row, 4) == name
+  for seat, cup in cups {
+    letter = model.initial(cup)
+    expected = if not model.is_upright(cup) {
+      ("/{letter}\\", red)
+    } else {
+      ("\\{letter}/", if cup == model.initials[seat] { green } else { yellow })
+    }
+
+    expect (viewer.reads(56 + 4 * seat, row, 3), viewer.color_at(57 + 4 * seat, row)) == expected
+  }
+}
+
+// Compares the whole forecast with the model, for a player who has made these choices so far.
+fn expect_forecast(viewer: Player, song: Size, chosen: [Trick]) {
+  round = viewer.game().play.round
+  at_choice = model.cups_after(round, 8 * chosen.size + 7, chosen)
+  (held, incoming) = (model.initial(at_choice[0]), model.initial(at_choice[5]))
+  expect viewer.sees("F flips {held}.  S swaps {held} and {incoming}.")
+
+  passed = model.cups_at_pour(round, chosen)
+  expect viewer.reads(56, 12, 22) == "You Ada Bo  Cy  Di  Ed"
+  expect_row(viewer, 13, "Pass", passed)
+  expect viewer.sees("»") == (song == 0)
+  if song < 3 {
+    expect_row(viewer, 14, "Flip", model.cups_at_pour(round, chosen + [Trick.flip]))
+    expect_row(viewer, 15, "Swap", model.cups_at_pour(round, chosen + [Trick.swap]))
+    return
+  }
+
+  for seat, letter in passed.map(model.initial) {
+    keys = if letter == held { "F,S" } else if letter == incoming { "S" } else { "" }
+    expect viewer.reads(56 + 4 * seat, 14, 3).trim() == if keys.is_empty() { "" } else { "▲" }
+    expect viewer.reads(56 + 4 * seat, 15, 3).trim() == keys
+  }
+}
+
+test "the forecast is right before every beat, on the winning path or off it" {
+  // Between them, these nine sequences have every pair of choices in every two bars in a row.
+  (song, first, stride) = (each(0..songs.all.size), each(0..3), each(0..3))
+  choices = List.filled_by(songs.all[song].bars, bar => Trick.all[(first + stride * bar) % 3])
+  var viewer = Player.in_song(song, seed: u64(3 * first + stride))
+  for at in 0..songs.all[song].beat_count() {
+    expect_forecast(viewer, song, choices[..at / 8])
+    viewer.hit(choices[at / 8])
+  }
+}
+
+test "the first song points to what the rule of thumb says, even after wrong choices" {
+  choices = [each(Trick.all), each(Trick.all), each(Trick.all)]
+  var viewer = Player.in_song(0)
+  round = viewer.game().play.round
+  for bar in 1..=3 {
+    viewer.choose([choices[bar - 1]])
+    held = model.initial(model.cups_after(round, 8 * bar + 7, choices[..bar])[0])
+    passed = model.cups_at_pour(round, choices[..bar])
+    swapped = model.cups_at_pour(round, choices[..bar] + [Trick.swap])
+    sends_one_home = seats.any(seat => {
+      swapped[seat] != passed[seat] and model.initial(swapped[seat]) == Char(model.initials[seat])
+    })
+
+    would_spill = passed.any(cup => model.initial(cup) == held and not model.is_upright(cup))
+    expect viewer.screen.count("»") == 1
+    expect viewer.sees(
+      if sends_one_home { "Swap »" } else if would_spill { "Flip »" } else { "Pass »" }
+    )
+  }
+}
+
+test "the routines show everyone's part in every beat of the bar" {
+  viewer = Player.in_song(each(0..songs.all.size))
+  moves = viewer.game().play.round.winning_moves[..7]
+  for seat, name in ["You", "Ada", "Bo", "Cy", "Di", "Ed"] {
+    parts = moves.map(move => {
+      is_trick = move.seat == seat and move.trick is not :plain
+      "{if is_trick { move.trick.name } else { move.step.name }}"
+    })
+
+    shown = viewer.reads(49, 4 + seat, 31).words().list().join(" ")
+    spelled =
+      shown.replace("·", "clap").replace("→", "pass").replace("↕", "flip").replace("×", "swap")
+    expect spelled == "{name} {parts.join(" ")} {if seat == 0 { "?" } else { "pass" }}"
+  }
+
+  expect viewer.sees("→ pass ↕ flip × swap")
+}
