@@ -1,0 +1,69 @@
+import ./circle { Trick }
+import ./model
+import ./sessions { Player }
+import ./songs
+
+// Returns a row of the panel, with one space between its words.
+fn panel_row(player: Player, row: Size) -> Text {
+  player.reads(49, row, 31).words().list().join(" ")
+}
+
+fn spelled(tricks: [Trick]) -> Text {
+  tricks.map(trick => "{["Pass", "Flip", "Swap"][Int(trick)]}").join("  ")
+}
+
+test "the results are right for every way to choose in a round of the first song" {
+  chosen = [each(Trick.all), each(Trick.all), each(Trick.all), each(Trick.all)]
+  var player = Player.in_song(0)
+  cups = model.cups_at_pour(player.game().play.round, chosen)
+  dry = cups.count(model.is_upright)
+  home = circle.seats.count(seat => cups[seat] == model.initials[seat])
+  pour_points = 150 * home + 75 * (dry - home)
+  player.choose(chosen)
+  player.wait(6s)
+
+  expect panel_row(player, 4) == match (home, dry) {
+    (6, _) => "Every cup came home!"
+    (_, 6) => "Dry, but whose cup is this?"
+    (_, 5) => "Oh no! 1 wet lap."
+    else => "Oh no! {6 - dry} wet laps."
+  }
+
+  expect panel_row(player, 6) == if home == 6 { "★ ★ ★" } else { "☆ ☆ ☆" }
+  expect panel_row(player, 8) == "Dry laps {dry} of 6"
+  expect panel_row(player, 9) == "Cups home {home} of 6"
+  expect panel_row(player, 12) == "Pour points {pour_points}"
+  expect panel_row(player, 14) == "Score {pour_points + 1000}"
+  expect player.sees("You chose     {spelled(chosen)}")
+
+  // Only a win moves on, as the help for Enter says.
+  expect player.sees(if home == 6 { "Enter next song" } else { "Enter new round" })
+  player.press("\r")
+  expect player.sees(if home == 6 { "Porch Swing" } else { "First Sip" })
+}
+
+test "the results of a win show what its slips cost" {
+  (strays, stars, points) =
+    each((3, "★ ★ ★", 910), (4, "★ ★ ☆", 880), (13, "★ ★ ☆", 710), (14, "★ ☆ ☆", 690))
+  var player = Player.in_song(0)
+  player.perform(20)
+  player.press(" ".repeat(strays))
+  player.perform(12)
+  player.wait(6s)
+  expect panel_row(player, 6) == stars
+  expect panel_row(player, 10) == "Best streak 20 of 32"
+  expect panel_row(player, 13) == "Timing points {points}"
+  expect panel_row(player, 14) == "Score {points + 900}"
+}
+
+test "the answer that a lost round shows wins the next try" {
+  var player = Player.in_song(each(0..songs.all.size))
+  player.wait(1m)
+  player.press("a")
+  expect player.reads(1, 20, 12) == "One way home"
+  answer = player.reads(15, 20, 65).replace("Pass", "plain").lower_ascii()
+  player.press("r")
+  player.choose(answer.words().filter_map(word => Trick.from_name(word)))
+  player.wait(6s)
+  expect player.sees("Every cup came home!")
+}
