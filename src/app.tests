@@ -41,3 +41,13 @@ test "a seed decides the deal" {
 
   expect rounds[0] == rounds[1] and rounds[0] != rounds[2]
 }
+
+test "points decide between scores with the same stars" {
+  var state = App.new(1)
+  state.deal()
+  for (offset, best) in [(150ms, (0, 40)), (0s, (0, 100)), (100ms, (0, 100))] {
+    state.retry()
+    state.finish(false, offset)
+    expect state.best() == best
+  }
+}

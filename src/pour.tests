@@ -29,3 +29,9 @@ test "a win earns more stars for better timing" {
   perform(edit play, copy play.round.winning_moves, offset)
   expect score(play).stars() == stars and score(play).total() == total
 }
+
+test "the second star comes at 70% timing and the third at 90%, but only with a win" {
+  (timing_percent, stars) = each((0, 1), (69, 1), (70, 2), (89, 2), (90, 3), (100, 3))
+  expect Score { ..score_for(:flip, :plain), timing_percent }.stars() == stars
+  expect Score { ..score_for(:plain, :plain), timing_percent }.stars() == 0
+}

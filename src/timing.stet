@@ -14,6 +14,12 @@ pub table Grade | points: Size {
 
 // `offset` is negative before the beat. Returns none if the key is too far off to belong to it.
 pub fn grade(offset: Duration) -> Grade? {
+  claim (result == :perfect) == (-60ms <= offset <= 60ms)
+  claim (result == :good) == (-120ms <= offset < -60ms or 60ms < offset <= 120ms)
+  claim (result == :early) == (-180ms <= offset < -120ms)
+  claim (result == :late) == (120ms < offset <= 180ms)
+  claim (result is none) == (offset < -180ms or offset > 180ms)
+
   distance = offset.abs()
   if distance <= 60ms { return :perfect }
   if distance <= 120ms { return :good }
@@ -45,6 +51,8 @@ pub fn Tally.add_stray(edit self) {
 
 // A stray key counts like one more missed beat, so hammering the keys doesn't pay.
 pub fn Tally.percent(self) -> Int {
+  claim 0 <= result <= 100
+
   tries = @grades.size + @strays
   if tries == 0 { 100 } else { @grades.sum(judged => judged.points) / tries }
 }
