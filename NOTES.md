@@ -9,6 +9,10 @@
   that you're about to get from your left.
 - **Does a missed beat lose the round?** The player "must hit every beat", but any sequence that
   gets the cups home wins. Here a miss costs timing points, and only the cups decide who wins.
+- **Whose is a key that's so late that it lands on the next beat, if that's a choice?** Rule 5 says
+  that it mustn't spoil the round, so a late clap leaves the choice open. But in First Sip the beat
+  before a choice is a flip, and an F that's over half a second late can't be told from choosing to
+  flip. It counts as that choice.
 - **Is the player one of the six friends?** Here, yes: there are six people and six cups.
 
 ## Rules that must always hold
@@ -24,7 +28,8 @@
 - A key within 60 ms of its beat is perfect (100%), within 120 ms good (75%), and within 180 ms
   early or late (40%). Timing is the average over the beats, and each stray key adds a zero to it.
 - The first key in a beat's window settles that beat. A wrong one scores nothing, and a clap on a
-  choice is a plain pass.
+  choice is a plain pass. But if the beat before was missed, that clap is a stray key, and the choice
+  stays open.
 - Stray keys are free during the count-in, after a pause until the next beat, and after the last beat.
 - A miss, a wrong key or a stray key ends the streak, and hides the forecast until the next hit.
 - A pause hides the table, and the next beat comes at least two seconds after it ends.

@@ -72,16 +72,24 @@ pub fn Performance.press(edit self, action: Action) {
   }
 
   due = @next_beat_time() else return
-  grade = timing.grade(@time - due) else {
-    // Tapping along with the count-in, or after a pause, is free.
-    if not @is_leading_in { @tally.add_stray() }
-    return
-  }
+  grade = timing.grade(@time - due) else return @count_stray()
+  if @is_late_clap(action) { return @count_stray() }
 
   match trick_for(@round.beats[@moves.size], action) {
     some(trick) => @play_beat(trick, grade)
     none => @play_beat(:plain, :wrong_key)
   }
+}
+
+// A clap that was too late for its own beat can land in the window of the choice after it. If that
+// settled the choice, bad timing alone would lose the round.
+fn Performance.is_late_clap(self, action: Action) -> Bool {
+  action is :clap and @round.beats[@moves.size] is :choice and @tally.grades.last() == :missed
+}
+
+// Tapping along with the count-in, or after a pause, is free.
+fn Performance.count_stray(edit self) {
+  if not @is_leading_in { @tally.add_stray() }
 }
 
 fn Performance.play_beat(edit self, trick: Trick, grade: Grade) {

@@ -73,3 +73,20 @@ test "no key is ever within reach of two beats" {
   times = songs.all[each(0..songs.all.size)].beat_times()
   for at in 1..times.size { expect times[at] - times[at - 1] > timing.window * 2 }
 }
+
+test "a clap that's late enough to land on the choice after it doesn't spoil the round" {
+  // At the top tempo, a choice's window opens 195 ms after the clap before it.
+  lateness = each(181ms, 195ms, 250ms, 370ms)
+  var play = new_performance(4, each(1..=3))
+  moves = play.round.winning_moves
+  for clap in 6..moves.size by 8 {
+    perform(edit play, moves[clap - 6..clap])
+    play.advance(play.beat_times[clap] + lateness - play.time)
+    play.press(:clap)
+    play.advance(play.beat_times[clap + 1] - play.time)
+    play.press(helpers.action_for(:choice, moves[clap + 1]))
+  }
+
+  expect play.circle.is_home()
+  expect play.tally.grades.count(grade => grade is :missed) == 10 and play.tally.strays == 10
+}
