@@ -32,6 +32,28 @@ pub type Performance {
   // However the keys were timed, every beat made its own move, and nothing else moved a cup.
   claim every at in 0..@moves.size { @round.beats[at].allows(@moves[at]) }
   claim @circle == played(@round.start, @moves)
+  // Nothing changes the round, takes back a move or judges a beat again.
+  claim every method { @continues(old self) }
+
+pub spec fn Performance.continues(self, earlier: Performance) -> Bool {
+  count = earlier.moves.size
+  @round == earlier.round
+    and @beat_times == earlier.beat_times
+    and count <= @moves.size
+    and @moves[..count] == earlier.moves
+    and @tally.grades[..count] == earlier.tally.grades
+}
+
+// Whether the next beat is near enough for a key to play it.
+pub spec fn Performance.is_on_beat(self) -> Bool {
+  @moves.size < @beat_times.size and -180ms <= @time - @beat_times[@moves.size] <= 180ms
+}
+
+// Whether this is one of the actions that a beat asks for.
+pub spec fn fits(action: Action, beat: Beat) -> Bool {
+  :fixed(move) = beat else return action is not :clap
+  (action, move.step) is (:clap, :clap) | (:flip, :flip) | (:pass, :pass)
+}
 
 pub fn Performance.new(take round: Round, take beat_times: List<Duration>) -> Performance {
   require beat_times.size == round.beats.size
@@ -50,6 +72,15 @@ pub fn Performance.advance(edit self, elapsed: Duration) {
     if @round.beats[at] is :choice { @moves[at].trick is :plain }
   }
 
+  // A beat is missed when its window has closed, and no sooner.
+  claim @time == old @time + elapsed
+  claim every at in old @moves.size..@moves.size {
+    @time - @beat_times[at] > 180ms and @tally.grades[at] is :missed
+  }
+
+  claim @is_over() or @time - @beat_times[@moves.size] <= 180ms
+  claim @tally.strays == old @tally.strays
+
   @time += elapsed
   while @next_beat_time() is some(due) and @time - due > timing.window {
     @play_beat(:plain, :missed)
@@ -58,6 +89,10 @@ pub fn Performance.advance(edit self, elapsed: Duration) {
 
 // Winds the clock back if need be, so that the next beat is at least `lead` away.
 pub fn Performance.lead_in(edit self, lead: Duration) {
+  claim self == Performance { ..old self, time: @time, is_leading_in: true }
+  claim @time <= old @time
+  claim if @next_beat_time() is some(due) { @time <= due - lead }
+
   if @next_beat_time() is some(due) { @time = min(@time, due - lead) }
   @is_leading_in = true
 }
@@ -69,6 +104,42 @@ pub fn Performance.press(edit self, action: Action) {
   claim if @moves.size > at and @round.beats[at] is :choice {
     (@moves[at].trick is :flip) == (action is :flip)
       and (@moves[at].trick is :swap) == (action is :swap)
+  }
+
+  // A key that's on time plays its beat. The one exception is a clap on a choice after a miss.
+  spec was = old self
+  claim (@moves.size > at)
+    == (was.is_on_beat()
+      and not (action is :clap
+        and @round.beats[at] is :choice
+        and was.tally.grades.last() == :missed))
+  claim if @moves.size > at {
+    @tally.strays == was.tally.strays
+      and if fits(action, @round.beats[at]) {
+        timing.grade(@time - @beat_times[at]) == @tally.grades[at]
+      } else {
+        @tally.grades[at] is :wrong_key
+      }
+  }
+
+  claim @time == was.time
+
+  // Any other key moves no cup, judges no beat and never improves the timing or the streaks. It
+  // counts as a stray, except in a lead-in or after the last beat.
+  claim if @moves.size == at {
+    self == Performance { ..was, tally: @tally } and @tally.grades == was.tally.grades
+  }
+
+  claim if @moves.size == at {
+    @tally.percent() <= was.tally.percent() and @tally.best_streak == was.tally.best_streak
+  }
+
+  claim if @moves.size == at {
+    if was.is_leading_in or was.is_over() {
+      @tally == was.tally
+    } else {
+      @tally.strays == was.tally.strays + 1 and @tally.streak == 0
+    }
   }
 
   due = @next_beat_time() else return
