@@ -41,6 +41,11 @@ pub fn App.pause(edit self) {
 
 // Catches up with `now`, which is how long the program has been running.
 pub fn App.advance_to(edit self, now: Duration) {
+  // Neither a pause nor being held up for over a second costs a beat.
+  claim if old @game is some(was) and (was.is_paused or now - old @clock > 1s) {
+    @game is some(current) and current.play.stands_as(was.play)
+  }
+
   if now - @clock > longest_frame { @pause() }
   if edit @game is some(current) { current.advance(now - @clock) }
   @clock = now

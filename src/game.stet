@@ -20,9 +20,13 @@ pub type Game {
   pub readonly song: Song,
   pub readonly play: Performance,
   pub readonly since_move: Duration = 0s,
-  is_paused: Bool = false,
+  pub readonly is_paused: Bool = false,
   pub shows_answer: Bool = false,
 }
+  // While the game is paused, nothing moves a cup or changes the timing.
+  claim every method {
+    if old @is_paused { @play.stands_as(old @play) }
+  }
 
 pub fn Game.new(take song: Song, take round: Round) -> Game {
   Game { play: Performance.new(round, song.beat_times()), song }
@@ -36,14 +40,23 @@ pub fn Game.advance(edit self, elapsed: Duration) {
 }
 
 pub fn Game.press(edit self, action: Action) {
+  if @is_paused { return }
   played = @play.moves.size
   @play.press(action)
   if @play.moves.size > played { @since_move = 0s }
 }
 
-pub fn Game.pause(edit self) { @is_paused = not @play.is_over() }
+pub fn Game.pause(edit self) {
+  claim @play == old @play
+  claim @is_paused or @play.is_over()
+
+  @is_paused = not @play.is_over()
+}
 
 pub fn Game.resume(edit self) {
+  claim @play.stands_as(old @play) and not @is_paused
+  claim if @play.next_beat_time() is some(due) { @play.time <= due - 2s }
+
   @is_paused = false
   @play.lead_in(time_to_get_ready)
 }

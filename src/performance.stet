@@ -44,6 +44,14 @@ pub spec fn Performance.continues(self, earlier: Performance) -> Bool {
     and @tally.grades[..count] == earlier.tally.grades
 }
 
+// Whether the cups, the moves, the grades, the strays and the streaks are as they were.
+pub spec fn Performance.stands_as(self, earlier: Performance) -> Bool {
+  @continues(earlier)
+    and @moves == earlier.moves
+    and @circle == earlier.circle
+    and @tally == earlier.tally
+}
+
 // Whether the next beat is near enough for a key to play it.
 pub spec fn Performance.is_on_beat(self) -> Bool {
   @moves.size < @beat_times.size and -180ms <= @time - @beat_times[@moves.size] <= 180ms

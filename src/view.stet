@@ -55,6 +55,11 @@ pub fn show(edit state: App) {
 fn has_room(columns: Size, rows: Size) -> Bool { columns >= paint.columns and rows >= paint.rows }
 
 fn handle_key(edit state: App, key: Key) {
+  // In a pause, only retrying or leaving for the menu can disturb the game.
+  claim if old state.game is some(was) and was.is_paused and key is not :char('r' | 'm') {
+    state.game is some(now) and now.play.stands_as(was.play)
+  }
+
   if key is :char('q') { return ui.quit() }
   edit current = state.game else return handle_menu_key(edit state, key)
   match current.phase() {

@@ -209,3 +209,28 @@ test "no keys at any times get the game stuck" (steps: List<(u8, u8)>) {
   player.press("q")
   expect player.session.has_quit()
 }
+
+test "a pause hides the table, and leaves the cups and the grades alone" {
+  var player = Player.in_song(0)
+  player.perform(6)
+  player.press("s")
+  player.hit(:plain)
+  player.wait_for_beat()
+  before = player.game().play
+  player.press("\r fps")
+  player.wait(3s)
+  expect player.screen.lines()[1..23].join("").trim() == "P A U S E D"
+  player.press("\r fps")
+  after = player.game().play
+  expect after.circle == before.circle
+    and after.moves == before.moves
+    and after.tally == before.tally
+}
+
+test "the game pauses by itself only if it's held up for over a second" {
+  (delay, pauses) = each((1s, false), (1001ms, true))
+  var player = Player.in_song(0)
+  player.session.advance(delay)
+  player.look()
+  expect player.sees("P A U S E D") == pauses
+}
