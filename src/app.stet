@@ -10,7 +10,7 @@ const longest_frame = 1s
 
 pub type App {
   rng: Rng,
-  clock: Duration = 0s,
+  pub readonly clock: Duration = 0s,
   pub readonly selected: Size = 0,
   pub readonly best_by_song: Map<Size, Score> = Map(),
   pub game: Game? = none,
@@ -44,6 +44,19 @@ pub fn App.advance_to(edit self, now: Duration) {
   // Neither a pause nor being held up for over a second costs a beat.
   claim if old @game is some(was) and (was.is_paused or now - old @clock > 1s) {
     @game is some(current) and current.play.stands_as(was.play)
+  }
+
+  // Otherwise the song keeps up with the clock, and a beat stays open for all of its window.
+  spec elapsed = now - old @clock
+  claim @clock == now
+  claim if old @game is some(was)
+      and not was.is_paused
+      and elapsed <= 1s
+      and was.play.can_wait(elapsed) {
+    @game is some(current)
+      and not current.is_paused
+      and current.play.stands_as(was.play)
+      and current.play.time == was.play.time + elapsed
   }
 
   if now - @clock > longest_frame { @pause() }

@@ -1,6 +1,6 @@
 // A performance as the screen presents it, with the clock that its animations follow.
 import ./circle { seat_count }
-import ./performance { Action, Performance }
+import ./performance { Action, Performance, fits }
 import ./pour { Score }
 import ./rounds { Round }
 import ./songs { Song }
@@ -33,6 +33,10 @@ pub fn Game.new(take song: Song, take round: Round) -> Game {
 }
 
 pub fn Game.advance(edit self, elapsed: Duration) {
+  claim if not @is_paused and (old @play).can_wait(elapsed) {
+    @play.stands_as(old @play) and @play.time == old @play.time + elapsed
+  }
+
   if @is_paused { return }
   played = @play.moves.size
   @play.advance(elapsed)
@@ -40,6 +44,13 @@ pub fn Game.advance(edit self, elapsed: Duration) {
 }
 
 pub fn Game.press(edit self, action: Action) {
+  spec was = old @play
+  claim if not @is_paused
+      and was.is_on_beat_after(0s)
+      and fits(action, was.round.beats[was.moves.size]) {
+    @play.has_hit(was, action) and @play.time == was.time
+  }
+
   if @is_paused { return }
   played = @play.moves.size
   @play.press(action)

@@ -52,9 +52,30 @@ pub spec fn Performance.stands_as(self, earlier: Performance) -> Bool {
     and @tally == earlier.tally
 }
 
-// Whether the next beat is near enough for a key to play it.
-pub spec fn Performance.is_on_beat(self) -> Bool {
-  @moves.size < @beat_times.size and -180ms <= @time - @beat_times[@moves.size] <= 180ms
+// Whether the next beat is near enough for a key to play it, once `elapsed` has passed.
+pub spec fn Performance.is_on_beat_after(self, elapsed: Duration) -> Bool {
+  @moves.size < @beat_times.size and -180ms <= @time + elapsed - @beat_times[@moves.size] <= 180ms
+}
+
+// Whether this much time can pass before the next beat's window closes.
+pub spec fn Performance.can_wait(self, elapsed: Duration) -> Bool {
+  @moves.size < @beat_times.size and @time + elapsed - @beat_times[@moves.size] <= 180ms
+}
+
+// Whether all that's happened is that `action` has played one more beat, and scored.
+pub spec fn Performance.has_hit(self, earlier: Performance, action: Action) -> Bool {
+  at = earlier.moves.size
+  trick = match action {
+    :flip => Trick.flip
+    :swap => :swap
+    :clap | :pass => :plain
+  }
+
+  @continues(earlier)
+    and @moves.size == at + 1
+    and @moves[at] == @round.beats[at].move(trick)
+    and @tally.grades[at].points > 0
+    and @tally.strays == earlier.tally.strays
 }
 
 // Whether this is one of the actions that a beat asks for.
@@ -117,7 +138,7 @@ pub fn Performance.press(edit self, action: Action) {
   // A key that's on time plays its beat. The one exception is a clap on a choice after a miss.
   spec was = old self
   claim (@moves.size > at)
-    == (was.is_on_beat()
+    == (was.is_on_beat_after(0s)
       and not (action is :clap
         and @round.beats[at] is :choice
         and was.tally.grades.last() == :missed))

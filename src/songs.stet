@@ -9,6 +9,9 @@ pub const count_in = 4
 // Beats a minute.
 pub type Tempo = Int where 60 <= it <= 160
 
+// It takes two bars for the tempo to rise, and the results have room to list eleven choices.
+pub type Bars = Int where 2 <= it <= 11
+
 // How much the screen gives away about the next choice.
 pub type Help =
   | coach     // where each choice leads, and which one to make
@@ -18,7 +21,7 @@ pub type Help =
 pub data Song {
   title: Text,
   pattern: [Step; 7],  // The eighth beat of each bar is the player's choice.
-  bars: Size,
+  bars: Bars,
   first_tempo: Tempo,
   last_tempo: Tempo,
   tricksters: Size,      // how many friends have a trick in their routine
@@ -83,6 +86,8 @@ pub fn Song.beat_count(self) -> Int { @bars * bar_size }
 
 // The tempo rises evenly from each bar to the next.
 pub fn Song.tempo(self, beat: Size) -> Int {
+  claim if beat < @beat_count() { 60 <= result <= 160 }
+
   @first_tempo + (@last_tempo - @first_tempo) * (beat / bar_size) / (@bars - 1)
 }
 
@@ -91,11 +96,23 @@ pub fn Song.beat_length(self, beat: Size) -> Duration { 1m / @tempo(beat) }
 
 // Returns when each beat falls, from the start of the count-in.
 pub fn Song.beat_times(self) -> List<Duration> {
+  claim result.size == @beat_count() and is_playable(result)
+
   var times = List<Duration>(), time = @beat_length(0) * count_in
   for beat in 0..@beat_count() {
+    invariant times.size == beat and is_playable(times) and 180ms < time <= 1s * (count_in + beat)
+    invariant if beat > 0 { times[beat - 1] + 360ms < time }
+
     times.push(time)
     time += @beat_length(beat)
   }
 
   times
+}
+
+// Each beat's window opens after the song has started, and after the one before it has closed.
+// The last is within two minutes.
+pub spec fn is_playable(times: [Duration]) -> Bool {
+  every at in 0..times.size { 180ms < times[at] <= 2m }
+    and every at in 1..times.size { times[at - 1] + 180ms < times[at] - 180ms }
 }

@@ -1,4 +1,6 @@
 // Which screen is shown, and what each key does there.
+part winning_keys
+
 import extra/term_ui as ui
 import extra/tui { Frame, Key }
 import ./app { App }
@@ -8,7 +10,7 @@ import ./lane
 import ./menu
 import ./paint
 import ./panels
-import ./performance { Action }
+import ./performance { Action, fits }
 import ./results
 import ./scene
 
@@ -34,10 +36,7 @@ table action_for(key: Key) -> Action? {
 pub fn show(edit state: App) {
   ui.intercept_keys(event => {
     :key(key, :plain) = event else return false
-
-    // A key is judged by when it came, and not by the last frame.
-    state.advance_to(ui.elapsed())
-    handle_key(edit state, if key is :char(letter) { :char(letter.lower_ascii()) } else { key })
+    press_key(edit state, key, ui.elapsed())
     true
   })
 
@@ -53,6 +52,27 @@ pub fn show(edit state: App) {
 }
 
 fn has_room(columns: Size, rows: Size) -> Bool { columns >= paint.columns and rows >= paint.rows }
+
+// A key is judged by when it came, and not by the last frame.
+fn press_key(edit state: App, key: Key, now: Duration) {
+  // While a song plays, a key that fits a beat and comes within its window always hits it.
+  spec elapsed = now - old state.clock
+  claim state.clock == now
+  claim if old state.game is some(was)
+      and not was.is_paused
+      and elapsed <= 1s
+      and was.play.is_on_beat_after(elapsed)
+      and action_for(key) is some(action)
+      and fits(action, was.play.round.beats[was.play.moves.size]) {
+    state.game is some(current)
+      and not current.is_paused
+      and current.play.has_hit(was.play, action)
+      and current.play.time == was.play.time + elapsed
+  }
+
+  state.advance_to(now)
+  handle_key(edit state, if key is :char(letter) { :char(letter.lower_ascii()) } else { key })
+}
 
 fn handle_key(edit state: App, key: Key) {
   // In a pause, only retrying or leaving for the menu can disturb the game.

@@ -1,3 +1,4 @@
+import ./helpers
 import ./sessions { Player }
 import ./songs
 
@@ -233,4 +234,17 @@ test "the game pauses by itself only if it's held up for over a second" {
   player.session.advance(delay)
   player.look()
   expect player.sees("P A U S E D") == pauses
+}
+
+// The proof covers the calls that return, and this shows that they do.
+test "the winning keys win each song from the very edges of their windows" {
+  (song, gap) = (each(0..songs.all.size), each(18ms, 1s))
+  round = helpers.new_performance(song, 1).round
+  expect wins_with_keys(
+    App.new(1),
+    songs.all[song],
+    round,
+    at => if at % 2 == 0 { 180ms } else { -180ms },
+    _ => gap,
+  )
 }
