@@ -1,14 +1,20 @@
 // Looks ahead to the pour. Nobody can follow six cups through a whole song, so the screen shows a
 // forecast, and the game only deals rounds that can be won by reading it.
 import random { Rng }
-import ./circle { Circle, Trick, player, seats }
+import ./circle { Circle, Move, Trick, played, player, seats }
+import ./performance { Performance }
 import ./rounds { Beat, Round }
 import ./songs { Song }
 
 // Returns how the cups end if the next choice is `trick`, and all later ones are plain passes.
 pub fn ending(now: Circle, beats_left: [Beat], trick: Trick) -> Circle {
+  claim result == played(now, planned(beats_left, trick))
+
   var later = now, next_trick = trick
-  for beat in beats_left {
+  for at, beat in beats_left {
+    invariant later == played(now, planned(beats_left[..at], trick))
+    invariant next_trick == if beats_left[..at].has(:choice) { :plain } else { trick }
+
     later = later.after(beat.move(next_trick))
     if beat is :choice { next_trick = :plain }
   }
@@ -18,8 +24,16 @@ pub fn ending(now: Circle, beats_left: [Beat], trick: Trick) -> Circle {
 
 // Returns the cups as they'll be when the next choice comes, or none if there are no more.
 pub fn at_next_choice(now: Circle, beats_left: [Beat]) -> Circle? {
+  claim (result is none) == not beats_left.has(:choice)
+  claim if beats_left.find(:choice) is some(next) {
+    result == played(now, planned(beats_left[..next], :plain))
+  }
+
   var later = now
-  for beat in beats_left {
+  for at, beat in beats_left {
+    invariant later == played(now, planned(beats_left[..at], :plain))
+    invariant not beats_left[..at].has(:choice)
+
     :fixed(move) = beat else return later
     later = later.after(move)
   }
@@ -30,6 +44,9 @@ pub fn at_next_choice(now: Circle, beats_left: [Beat]) -> Circle? {
 // The rule of thumb that the game teaches for the next choice: swap if that sends a cup to its
 // owner, or else flip if your cup would end upside down, or else pass.
 pub fn advice(now: Circle, beats_left: [Beat]) -> Trick? {
+  // It never talks the player out of a win that passing would get.
+  claim if ending(now, beats_left, :plain).is_home() { (result else :plain) is :plain }
+
   held = (try at_next_choice(now, beats_left)).cups[player]
   passed = ending(now, beats_left, :plain).cups
   swapped = ending(now, beats_left, :swap).cups
@@ -54,4 +71,55 @@ fn is_readable(round: Round) -> Bool {
   }
 
   true
+}
+
+// The moves that these beats make if their first choice is `trick`, and the others are passes.
+pub spec fn planned(beats: [Beat], trick: Trick) -> [Move] {
+  claim result.size == beats.size
+  claim every at in 0..beats.size {
+    result[at] == beats[at].move(if beats[..at].has(:choice) { :plain } else { trick })
+  }
+
+  last = beats.last() else return []
+  earlier = beats[..beats.size - 1]
+  planned(earlier, trick) + [last.move(if earlier.has(:choice) { :plain } else { trick })]
+}
+
+// Take a performance at any point, on the winning path or off it, and any way that it later ends.
+pub proof fn forecast_comes_true(now: Performance, ended: Performance, next: Size) {
+  require ended.continues(now) and ended.is_over()
+
+  // The next choice is on beat `next`.
+  require now.moves.size <= next < now.round.beats.size and now.round.beats[next] is :choice
+  require every at in now.moves.size..next { now.round.beats[at] is not :choice }
+
+  // That choice is made with the cups that were forecast.
+  claim at_next_choice(now.circle, now.beats_left())
+    == played(ended.round.start, ended.moves[..next])
+
+  // If the player only passes after it, the lemonade is poured into the cups forecast for it.
+  spec only_passes = every at in next + 1..ended.moves.size {
+    if ended.round.beats[at] is :choice { ended.moves[at].trick is :plain }
+  }
+
+  claim if only_passes {
+    ending(now.circle, now.beats_left(), ended.moves[next].trick) == ended.circle
+  }
+
+  spec done = now.moves.size
+  played_in_two_parts(now.round.start, ended.moves, done)
+  played_in_two_parts(now.round.start, ended.moves[..next], done)
+  prove now.beats_left().find(:choice) == next - done
+  prove planned(now.beats_left()[..next - done], :plain) == ended.moves[done..next]
+  prove if only_passes {
+    planned(now.beats_left(), ended.moves[next].trick) == ended.moves[done..]
+  }
+}
+
+proof fn played_in_two_parts(start: Circle, moves: [Move], split: Size) {
+  require split <= moves.size
+
+  claim played(start, moves) == played(played(start, moves[..split]), moves[split..])
+
+  if split < moves.size { played_in_two_parts(start, moves[..moves.size - 1], split) }
 }
