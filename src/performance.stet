@@ -199,3 +199,16 @@ fn Performance.play_beat(edit self, trick: Trick, grade: Grade) {
   @tally.add(grade)
   @is_leading_in = false
 }
+
+// Two tries at a round that make the same choices end with the same cups, whatever else was
+// missed, fumbled or paused.
+pub proof fn only_choices_matter(first: Performance, second: Performance) {
+  require first.round == second.round and first.is_over() and second.is_over()
+  require every at in 0..first.moves.size {
+    if first.round.beats[at] is :choice { first.moves[at].trick == second.moves[at].trick }
+  }
+
+  claim first.circle == second.circle
+
+  prove first.moves == second.moves
+}
