@@ -15,7 +15,11 @@ fn expect_row(viewer: Player, row: Size, name: Str, cups: [u8]) {
       ("\\{letter}/", if cup == model.initials[seat] { green } else { yellow })
     }
 
-    expect (viewer.reads(56 + 4 * seat, row, 3), viewer.color_at(57 + 4 * seat, row)) == expected
+    style = viewer.style_at(57 + 4 * seat, row)
+    expect (viewer.reads(56 + 4 * seat, row, 3), style.color) == expected
+
+    // Even with no colors, a cup that isn't home stands out.
+    expect style.reverse == (cup != model.initials[seat])
   }
 }
 

@@ -18,6 +18,7 @@ test "every bar repeats the song's pattern and the routines, and ends in a choic
     tricksters = moves.filter(move => move.trick is not :plain).map(move => move.seat)
     expect tricksters.size == song.tricksters and Set.of(tricksters).size == song.tricksters
     expect not tricksters.has(player)
+    expect not moves.any(move => move.step is :flip and move.trick is not :plain)
   }
 }
 

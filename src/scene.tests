@@ -55,10 +55,27 @@ test "each person is served in turn, and gets wet just if their own seat's cup i
 test "a passed cup slides from its holder to the person on their right" {
   var player = Player.in_song(0)
   player.perform(4)
+  expect player.sees("╭─←─╮") and player.sees("╰─→─╯")
   cup = model.cups_after(player.game().play.round, 3, [])[0]
   letter_row = if model.is_upright(cup) { 0 } else { 1 }
   for (column, row) in [(24, 13), (27, 12), (30, 12), (33, 11)] {
     expect player.reads(column, row + letter_row, 1) == "{model.initial(cup)}"
     player.wait(60ms)
+  }
+}
+
+test "a flip tips over the player's own cup, and no other" {
+  var player = Player.in_song(0)
+  held = model.cups_after(player.game().play.round, 7, [])[0]
+  player.choose([:flip])
+  expect player.reads(22, 14, 5) == "|{model.initial(held)}_-'" and player.screen.count("_-'") == 1
+}
+
+test "each cup has its owner's color" {
+  player = Player.in_song(0)
+  cups = player.game().play.circle.cups
+  for seat, (_, _, (column, row)) in places {
+    (_, face, _) = places[cups[seat].owner]
+    expect player.style_at(column, row).color == player.style_at(face.0, face.1).color
   }
 }

@@ -1,6 +1,6 @@
 // A player for the tests of the screen. A Session runs the view with no terminal.
 import extra/term_ui as ui
-import extra/tui { Color, Frame }
+import extra/tui { Frame, Style }
 import ./app { App }
 import ./circle { Trick }
 import ./game { Game }
@@ -81,6 +81,6 @@ pub fn Player.reads(self, column: Size, row: Size, width: Size) -> Text {
   line[column..column + width].map(char => "{char}").join("")
 }
 
-pub fn Player.color_at(self, column: Size, row: Size) -> Color {
-  @frame.runs()[row].flat_map(run => List.filled(run.text.char_count(), run.style.color))[column]
+pub fn Player.style_at(self, column: Size, row: Size) -> Style {
+  @frame.runs()[row].flat_map(run => List.filled(run.text.char_count(), run.style))[column]
 }

@@ -248,3 +248,35 @@ test "the winning keys win each song from the very edges of their windows" {
     _ => gap,
   )
 }
+
+test "the help names the keys, and the down arrow claps too" {
+  var player = Player.in_song(0)
+  expect player.sees("Space clap   F flip   P pass   S swap hands   Enter pause   Q quit")
+  player.wait_for_beat()
+  player.press("\x1b[B")
+  expect player.sees("PERFECT!")
+}
+
+test "a pause offers a fresh try at the same round, or the menu" {
+  var player = Player.in_song(0)
+  fresh = player.game().play
+  player.perform(9)
+  player.press("\r")
+  expect player.sees("Enter resume   R retry   M menu   Q quit")
+  player.press("r")
+  expect player.sees("get ready") and player.game().play == fresh
+  player.press("\rm")
+  expect player.sees("choose a song")
+}
+
+test "a wrong key or a stray one scores nothing, ends the streak and hides the forecast" {
+  is_on_beat = each(true, false)
+  var player = Player.in_song(0)
+  player.perform(1)
+  if is_on_beat { player.wait_for_beat() }
+  player.press("s")
+  expect player.sees("timing 50%") and player.sees("streak 0")
+  expect player.sees("lost track") and not player.sees("Pass ")
+  player.perform(1)
+  expect player.sees("Pass ") and not player.sees("lost track")
+}
