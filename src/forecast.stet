@@ -12,6 +12,7 @@ pub fn ending(now: Circle, beats_left: [Beat], trick: Trick) -> Circle {
 
   var later = now, next_trick = trick
   for at, beat in beats_left {
+    // The beats so far have gone as planned, and the trick is spent if one of them was a choice.
     invariant later == played(now, planned(beats_left[..at], trick))
     invariant next_trick == if beats_left[..at].has(:choice) { :plain } else { trick }
 
@@ -32,7 +33,6 @@ pub fn at_next_choice(now: Circle, beats_left: [Beat]) -> Circle? {
   var later = now
   for at, beat in beats_left {
     invariant later == played(now, planned(beats_left[..at], :plain))
-    invariant not beats_left[..at].has(:choice)
 
     :fixed(move) = beat else return later
     later = later.after(move)
@@ -106,10 +106,10 @@ pub proof fn forecast_comes_true(now: Performance, ended: Performance, next: Siz
     ending(now.circle, now.beats_left(), ended.moves[next].trick) == ended.circle
   }
 
+  // The real moves are those already made, and then the very ones that the forecast planned.
   spec done = now.moves.size
   played_in_two_parts(now.round.start, ended.moves, done)
   played_in_two_parts(now.round.start, ended.moves[..next], done)
-  prove now.beats_left().find(:choice) == next - done
   prove planned(now.beats_left()[..next - done], :plain) == ended.moves[done..next]
   prove if only_passes {
     planned(now.beats_left(), ended.moves[next].trick) == ended.moves[done..]

@@ -101,7 +101,6 @@ pub fn Song.beat_times(self) -> List<Duration> {
   var times = List<Duration>(), time = @beat_length(0) * count_in
   for beat in 0..@beat_count() {
     invariant times.size == beat and is_playable(times) and 180ms < time <= 1s * (count_in + beat)
-    invariant if beat > 0 { times[beat - 1] + 360ms < time }
 
     times.push(time)
     time += @beat_length(beat)
