@@ -23,6 +23,9 @@
 5. Only my choices change where the cups end. Clumsy timing on another beat never spoils a round.
 6. A lap gets wet only under an upside-down cup, and always does there.
 7. Every beat is judged once, and a key pressed between beats never improves my timing.
+8. The right key within a beat's window always hits it, and no beat is missed before that closes.
+9. A pause never moves a cup or changes my timing.
+10. The forecast is how the pour really goes, if I make that choice and then only pass.
 
 ## Other rules
 - A key within 60 ms of its beat is perfect (100%), within 120 ms good (75%), and within 180 ms

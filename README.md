@@ -31,17 +31,55 @@ leads, and the last two leave that to you. Timing earns up to 1,000 points. Each
 or 75 under someone else's cup. A win gets one star, two at 70% timing, and three at 90%.
 
 ## What's proved
+The proofs are about the game's state, and stop where it's drawn. They don't rule out a panic.
+
+**The cups**
 - No cup is ever lost or duplicated.
 - After any moves, a cup faces the way that it started just if it has had an even number of flips.
-- Every round has a sequence of choices that wins it.
-- A finished round is a win just if its moves bring every cup home upright, whichever choices
-  were made.
 - A beat that isn't a choice moves the cups the same way whatever is pressed, and whenever. A choice
   is a flip or a swap just if that was the action that played it, and a missed one is a pass.
+- Two tries at a round that make the same choices end with the same cups.
+
+**Winning**
+- Every round can be won with Space, F, P and S, wherever each key falls within 180 ms of its beat,
+  and however the frames fall, up to a second apart. This is for a song played without a pause, and
+  starts where the view has been handed each key and its time.
+- A finished round is a win just if its moves bring every cup home upright, whichever choices
+  were made.
+
+**Beats and pauses**
+- An action plays the next beat just if it's within 180 ms of it, except that a clap leaves a choice
+  open if the beat before was missed. The right action is perfect within 60 ms, good within 120 ms,
+  and otherwise early or late. A beat is missed when its window has closed, and no sooner.
+- No two beats' windows meet. Each beat that's played is judged once, and its grade never changes.
+- An action between beats moves no cup, judges no beat and never raises the timing or a streak.
+- Pausing and resuming leave the cups, the grades and the streaks alone. So do waiting in a pause,
+  any key there but retry and menu, and being held up for over a second. The next beat comes at
+  least two seconds after a pause ends.
+
+**The forecast**
+- At any point, on the winning path or off it, the forecast for Pass, Flip or Swap is how the cups
+  really end if you make that choice next and then only pass. The cups that it expects at that
+  choice are the ones that arrive.
+- If passing from here on would win, the first song's advice is never to flip or swap.
+
+**The score**
 - A lap is wet just if the cup before it is upside down.
-- Each beat that's played is judged once, and counting a stray key never raises the timing.
+- The counts of dry laps and cups home, and their points, follow from the cups as given above.
+  The timing is from 0 to 100%, and earns ten points for each percent.
+- A loss gets no star, and a win gets one, two from 70% timing and three from 90%.
+
+## What's checked as the game runs
+On every deal, it's checked that the rule of thumb above leads to the winning choices, and that the
+round has as many beats as its song.
 
 ## What's only tested
-The timing windows, the tempo, points and stars, the forecast, pausing, the keys and all that's
-drawn. It's checked on every deal that the rule of thumb above leads to the winning choices. That
-dealing soon finds such a round, and that just passing never wins one, are only tested.
+- All that's drawn. The tests read the lane's cue for every beat of every song. They compare the
+  forecast's cups, colors and hints, who gets wet and the results with a plain model of the table,
+  for losing choices as well as winning ones.
+- That the terminal's keys, clock and size reach the game, the arrows and capitals, the keys that
+  pause, retry and work the menu, and winning after a pause.
+- How grades and stray keys average into the timing, how a streak grows, the exact tempos and the
+  best scores.
+- That dealing follows the song's pattern and soon finds a round that passes its check, and that
+  just passing never wins one.
