@@ -90,3 +90,16 @@ test "a clap that's late enough to land on the choice after it doesn't spoil the
   expect play.circle.is_home()
   expect play.tally.grades.count(grade => grade is :missed) == 10 and play.tally.strays == 10
 }
+
+test "a player who lags on the other beats, but makes each choice on time, wins" {
+  // Each key lands on the beat after its own, so the last clap of a bar lands on the choice.
+  (song, lag) = each((1, 450ms), (2, 360ms), (3, 300ms), (4, 250ms))
+  var play = new_performance(song, each(1..=3))
+  round = play.round
+  for at, beat in round.beats {
+    play.advance(play.beat_times[at] + (if beat is :choice { 0s } else { lag }) - play.time)
+    play.press(helpers.action_for(beat, round.winning_moves[at]))
+  }
+
+  expect play.circle.is_home()
+}
