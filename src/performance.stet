@@ -135,6 +135,9 @@ pub fn Performance.press(edit self, action: Action) {
       and (@moves[at].trick is :swap) == (action is :swap)
   }
 
+  // A choice can't be taken back, so only a key that asks for a pass, a flip or a swap uses one up.
+  claim if @moves.size > at and @round.beats[at] is :choice { action is :pass | :flip | :swap }
+
   // A key that's on time plays its beat. The one exception is a clap on a choice after a miss.
   spec was = old self
   claim (@moves.size > at)

@@ -103,3 +103,36 @@ test "a player who lags on the other beats, but makes each choice on time, wins"
 
   expect play.circle.is_home()
 }
+
+// What a clumsy player does about a beat that isn't a choice.
+data Fumble { offset: FumbleOffset, presses: Presses }
+type Presses = Int where 0 <= it <= 2
+
+// In milliseconds. An F or a P that's any later can land on the choice, and NOTES.md asks about
+// that.
+type FumbleOffset = Int where -500 <= it <= 500
+
+test "the winning choices win, however the keys for the other beats are timed" (
+  seed: Int,
+  bar: [Fumble; 7],
+  choice_at: u8,
+) {
+  var play = new_performance(each(0..songs.all.size), seed)
+  (round, times) = (play.round, play.beat_times)
+  choice_offset = 1ms * (Int(choice_at) * 360 / 255) - 180ms
+  for at, beat in round.beats {
+    // The keys keep their order, so none comes after the choice that ends its bar.
+    choice_time = times[at - at % 8 + 7] + choice_offset
+    (time, presses) = match bar.get(at % 8) {
+      some(fumble) => (min(times[at] + 1ms * fumble.offset, choice_time), Int(fumble.presses))
+      none => (choice_time, 1)
+    }
+
+    play.advance(max(time - play.time, 0s))
+    for _ in 0..presses {
+      play.press(helpers.action_for(beat, round.winning_moves[at]))
+    }
+  }
+
+  expect play.is_over() and play.circle.is_home()
+}
