@@ -30,9 +30,8 @@
 ## Other rules
 - A key within 60 ms of its beat is perfect (100%), within 120 ms good (75%), and within 180 ms
   early or late (40%). Timing is the average over the beats, and each stray key adds a zero to it.
-- The first key in a beat's window settles that beat. A wrong one scores nothing, and a clap on a
-  choice is a plain pass. But if the beat before was missed, that clap is a stray key, and the
-  choice stays open.
+- The first key in a beat's window settles that beat, and a wrong one scores nothing. But a clap on
+  a choice is a stray key, and the choice stays open.
 - Stray keys are free during the count-in, after a pause until the next beat, and after the last beat.
 - A miss, a wrong key or a stray key ends the streak, and hides the forecast until the next hit.
 - A pause hides the table, and the next beat comes at least two seconds after it ends.

@@ -48,9 +48,9 @@ The proofs are about the game's state, and stop where it's drawn. They don't rul
   were made.
 
 **Beats and pauses**
-- An action plays the next beat just if it's within 180 ms of it, except that a clap leaves a choice
-  open if the beat before was missed. The right action is perfect within 60 ms, good within 120 ms,
-  and otherwise early or late. A beat is missed when its window has closed, and no sooner.
+- An action plays the next beat just if it's within 180 ms of it, except that a clap always leaves
+  a choice open. The right action is perfect within 60 ms, good within 120 ms, and otherwise early
+  or late. A beat is missed when its window has closed, and no sooner.
 - No two beats' windows meet. Each beat that's played is judged once, and its grade never changes.
 - An action between beats moves no cup, judges no beat and never raises the timing or a streak.
 - Pausing and resuming leave the cups, the grades and the streaks alone. So do waiting in a pause,

@@ -138,13 +138,10 @@ pub fn Performance.press(edit self, action: Action) {
   // A choice can't be taken back, so only a key that asks for a pass, a flip or a swap uses one up.
   claim if @moves.size > at and @round.beats[at] is :choice { action is :pass | :flip | :swap }
 
-  // A key that's on time plays its beat. The one exception is a clap on a choice after a miss.
+  // A key that's on time plays its beat. The one exception is a clap on a choice.
   spec was = old self
   claim (@moves.size > at)
-    == (was.is_on_beat_after(0s)
-      and not (action is :clap
-        and @round.beats[at] is :choice
-        and was.tally.grades.last() == :missed))
+    == (was.is_on_beat_after(0s) and not (action is :clap and @round.beats[at] is :choice))
   claim if @moves.size > at {
     @tally.strays == was.tally.strays
       and if fits(action, @round.beats[at]) {
@@ -176,18 +173,13 @@ pub fn Performance.press(edit self, action: Action) {
 
   due = @next_beat_time() else return
   grade = timing.grade(@time - due) else return @count_stray()
-  if @is_late_clap(action) { return @count_stray() }
-
-  match trick_for(@round.beats[@moves.size], action) {
+  beat = @round.beats[@moves.size]
+  match trick_for(beat, action) {
     some(trick) => @play_beat(trick, grade)
+    // This may be a late clap for an earlier beat, and bad timing alone mustn't lose the round.
+    none if beat is :choice => @count_stray()
     none => @play_beat(:plain, :wrong_key)
   }
-}
-
-// A clap that was too late for its own beat can land in the window of the choice after it. If that
-// settled the choice, bad timing alone would lose the round.
-fn Performance.is_late_clap(self, action: Action) -> Bool {
-  action is :clap and @round.beats[@moves.size] is :choice and @tally.grades.last() == :missed
 }
 
 // Tapping along with the count-in, or after a pause, is free.

@@ -26,13 +26,14 @@ test "a fixed beat takes only its own key, and moves the cups the same for any" 
   expect play.circle == on_beat(at + 1).circle
 }
 
-test "a choice takes a pass, a flip or a swap, and a clap fumbles it into a pass" {
-  (action, trick) =
-    each((Action.pass, Trick.plain), (:flip, :flip), (:swap, :swap), (:clap, :plain))
+test "a choice takes a pass, a flip or a swap, and a clap is a stray that leaves it open" {
+  (action, trick) = each((Action.pass, Trick.plain), (:flip, :flip), (:swap, :swap))
+  claps = each(0..3)
   var play = on_beat(7)
+  for _ in 0..claps { play.press(:clap) }
   play.press(action)
   expect play.moves[7].trick == trick
-  expect play.tally.grades[7] == if action is :clap { Grade.wrong_key } else { :perfect }
+  expect play.tally.grades[7] is :perfect and play.tally.strays == claps
 }
 
 test "a second key can't change a choice" {
