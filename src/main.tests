@@ -49,3 +49,13 @@ test "a whole song is won on the terminal's own clock" {
   expect main() == 0
   expect Stdout.out.contains("Every cup came home!") and Stdout.out.contains("1900")
 }
+
+test "Ctrl-Z suspends the program, and the song is paused when it's back" {
+  run_as_written()  // If the q were lost, the program would rightly keep running.
+  Stdin.after(1s, "\r")
+  Stdin.after(2s, "\x1a")
+  Stdin.after(3s, "q")
+  expect main() == 0
+  expect Terminal.set_input_mode.calls.any(call => call.args.mode is :stopped)
+  expect Stdout.out.contains("P A U S E D")
+}
