@@ -59,3 +59,16 @@ test "Ctrl-Z suspends the program, and the song is paused when it's back" {
   expect Terminal.set_input_mode.calls.any(call => call.args.mode is :stopped)
   expect Stdout.out.contains("P A U S E D")
 }
+
+test "whichever key hands the terminal back to the shell, the song waits for the player" {
+  run_as_written()  // If the q were lost, the program would rightly keep running.
+  set_time_limit(120s)
+  (key, into_song) = (u8(each(0..32)), each(10ms, 4s))
+  Stdin.after(1s, "\r")
+  Stdin.after(1s + into_song, [key])
+  Stdin.after(2s + into_song, "q")
+  _ = main()
+  if Terminal.set_input_mode.calls.any(call => call.args.mode is :stopped) {
+    expect Stdout.out.contains("P A U S E D")
+  }
+}
