@@ -5,7 +5,7 @@ import ./game { Game }
 import ./pour { Score }
 import ./songs
 
-// A longer gap between frames means that the program was suspended, or the terminal was stuck.
+// A longer gap between frames means that the program was stopped by a signal, or starved of time.
 const longest_frame = 1s
 
 pub type App {

@@ -11,6 +11,9 @@ with Env = FakeEnv.new(),
   Stdout, Console = FakeStdout.new(),
   Terminal = FakeTerminal.new()
 
+// These win the first song, as seed 3 deals it.
+const winning_keys = "   p  ff   p  fp   p  fs   p  fp"
+
 test "q quits, and the terminal is put back" {
   // If the q were lost, the program would rightly keep running.
   run_as_written()
@@ -43,8 +46,7 @@ test "a whole song is won on the terminal's own clock" {
   set_time_limit(120s)
   Env.arguments = ["--seed", "3"]
   Stdin.after(1s, "\r")
-  keys = "   p  ff   p  fp   p  fs   p  fp"
-  for at, time in songs.all[0].beat_times() { Stdin.after(1s + time, keys[at..at + 1]) }
+  for at, time in songs.all[0].beat_times() { Stdin.after(1s + time, winning_keys[at..at + 1]) }
   Stdin.after(40s, "q")
   expect main() == 0
   expect Stdout.out.contains("Every cup came home!") and Stdout.out.contains("1900")
@@ -58,6 +60,23 @@ test "Ctrl-Z suspends the program, and the song is paused when it's back" {
   expect main() == 0
   expect Terminal.set_input_mode.calls.any(call => call.args.mode is :stopped)
   expect Stdout.out.contains("P A U S E D")
+}
+
+test "Ctrl-Z just as a choice is due costs neither the round nor any timing" {
+  run_as_written()  // If a key were lost, the round would rightly be lost too.
+  set_time_limit(120s)
+  Env.arguments = ["--seed", "3"]
+  Stdin.after(1s, "\r")
+  times = songs.all[0].beat_times()
+  for at in 0..7 { Stdin.after(1s + times[at], winning_keys[at..at + 1]) }
+  Stdin.after(1s + times[7], "\x1a")
+
+  // The choice comes two seconds after the song is resumed.
+  Stdin.after(6s + times[7], "\r")
+  for at in 7..32 { Stdin.after(8s + times[at], winning_keys[at..at + 1]) }
+  Stdin.after(47s, "q")
+  expect main() == 0
+  expect Stdout.out.contains("Every cup came home!") and Stdout.out.contains("1900")
 }
 
 test "whichever key hands the terminal back to the shell, the song waits for the player" {

@@ -35,6 +35,9 @@ table action_for(key: Key) -> Action? {
 
 pub fn show(edit state: App) {
   ui.intercept_keys(event => {
+    // term_ui goes on to suspend the program, and stops its clock, so no gap between frames shows.
+    if event is :key(:char('z'), :ctrl) { state.pause() }
+
     :key(key, :plain) = event else return false
     press_key(edit state, key, ui.elapsed())
     true

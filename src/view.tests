@@ -179,7 +179,7 @@ test "no kind of pause costs a beat or the round" {
   match each(0..4) {
     0 => player.press("\r")
     1 => player.press("\x1b")
-    2 => player.session.advance(1m)  // as after Ctrl-Z
+    2 => player.session.advance(1m)  // as after SIGSTOP
     else => {
       player.session.resize((60, 20))
       player.look()  // The real loop redraws at a resize, which is when the view learns its size.
