@@ -236,6 +236,13 @@ test "the game pauses by itself only if it's held up for over a second" {
   expect player.sees("P A U S E D") == pauses
 }
 
+test "asking for a pause while the program is held up doesn't resume the song" {
+  var player = Player.in_song(0)
+  player.session.advance(2s)
+  player.press(each("\r", "\x1b"))
+  expect player.sees("P A U S E D")
+}
+
 // The proof covers the calls that return, and this shows that they do.
 test "the winning keys win each song from the very edges of their windows" {
   (song, gap) = (each(0..songs.all.size), each(18ms, 1s))
