@@ -73,6 +73,14 @@ fn press_key(edit state: App, key: Key, now: Duration) {
       and current.play.time == was.play.time + elapsed
   }
 
+  // A key that ends a hold-up was typed at the song, so it can't resume, restart or leave it.
+  claim if old state.game is some(was)
+      and not was.is_paused
+      and not was.play.is_over()
+      and elapsed > 1s {
+    state.game is some(current) and current.is_paused and current.play.stands_as(was.play)
+  }
+
   state.advance_to(now)
   handle_key(edit state, if key is :char(letter) { :char(letter.lower_ascii()) } else { key })
 }

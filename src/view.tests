@@ -243,6 +243,30 @@ test "asking for a pause while the program is held up doesn't resume the song" {
   expect player.sees("P A U S E D")
 }
 
+type ImpatientKeys = List<u8> where it.size <= 8
+
+test "keys typed while the program is held up leave the song paused, until the player resumes it" (
+  typed: ImpatientKeys,
+) {
+  keys = ["\r", "\x1b", "r", "m", " ", "f", "s"]
+  var player = Player.in_song(0)
+  player.perform(1)
+  before = player.game().play
+  player.session.advance(2s)
+
+  // On waking, a frame may come before the keys, and it takes a little while to read them.
+  if each(false, true) { player.look() }
+  for key in typed {
+    player.press(keys[key % keys.size])
+    player.wait(10ms)
+  }
+
+  player.wait(500ms)
+  expect player.sees("P A U S E D") and player.game().play == before
+  player.press("\r")
+  expect player.sees("get ready")
+}
+
 // The proof covers the calls that return, and this shows that they do.
 test "the winning keys win each song from the very edges of their windows" {
   (song, gap) = (each(0..songs.all.size), each(18ms, 1s))
