@@ -36,7 +36,7 @@
 - A miss, a wrong key or a stray key ends the streak, and hides the forecast until the next hit.
 - A pause hides the table, and the next beat comes at least two seconds after it ends.
 - A song pauses by itself at Ctrl-Z, if the terminal is too small, or if the program is held up for
-  over a second.
+  over a second. Keys typed during such a hold-up, or in the 250 ms after it, are dropped, but for Q.
 - Cups start scrambled, wherever building the round backward left them.
 - In the first three songs, only two, three and four of the friends have a trick in their routines.
 - Any song can be played at once. Best scores rank by stars and then by points, and aren't saved.

@@ -8,9 +8,13 @@ import ./songs
 // A longer gap between frames means that the program was stopped by a signal, or starved of time.
 const longest_frame = 1s
 
+// Long enough to read the keys that piled up in such a gap, and too short to react to a new screen.
+const time_to_wake = 250ms
+
 pub type App {
   rng: Rng,
   pub readonly clock: Duration = 0s,
+  woke_at: Duration? = none,  // when the last hold-up ended
   pub readonly selected: Size = 0,
   pub readonly best_by_song: Map<Size, Score> = Map(),
   pub game: Game? = none,
@@ -39,6 +43,9 @@ pub fn App.pause(edit self) {
   if edit @game is some(current) { current.pause() }
 }
 
+// Returns whether a key that's read now was typed while the program was held up.
+pub fn App.is_waking(self) -> Bool { @woke_at is some(woke) and @clock - woke < time_to_wake }
+
 // Catches up with `now`, which is how long the program has been running.
 pub fn App.advance_to(edit self, now: Duration) {
   // Neither a pause nor being held up for over a second costs a beat.
@@ -59,7 +66,11 @@ pub fn App.advance_to(edit self, now: Duration) {
       and current.play.time == was.play.time + elapsed
   }
 
-  if now - @clock > longest_frame { @pause() }
+  if now - @clock > longest_frame and edit @game is some(held) and held.is_moving() {
+    held.pause()
+    @woke_at = now
+  }
+
   if edit @game is some(current) { current.advance(now - @clock) }
   @clock = now
   if @game is some(current) and current.phase() is :results(score) { @record(score) }

@@ -75,6 +75,9 @@ pub fn Game.resume(edit self) {
 // Returns the beat that's coming, or the last one when the song is over.
 pub fn Game.current_beat(self) -> Size { min(@play.moves.size, @song.beat_count() - 1) }
 
+// Returns whether the song or the pour is running, so that the screen needs frames.
+pub fn Game.is_moving(self) -> Bool { @phase() is :song | :pouring(_) }
+
 pub fn Game.phase(self) -> Phase {
   if @is_paused { return :paused }
   if not @play.is_over() or @since_move < suspense { return :song }

@@ -44,8 +44,7 @@ pub fn show(edit state: App) {
   })
 
   ui.with_size((columns, rows) => {
-    is_moving = state.game is some(current) and current.phase() is :song | :pouring(_)
-    if is_moving and ui.every("frame", frame_time) {
+    if state.game is some(current) and current.is_moving() and ui.every("frame", frame_time) {
       if not has_room(columns, rows) { state.pause() }
       state.advance_to(ui.elapsed())
     }
@@ -92,10 +91,12 @@ fn handle_key(edit state: App, key: Key) {
   }
 
   if key is :char('q') { return ui.quit() }
+  is_waking = state.is_waking()
   edit current = state.game else return handle_menu_key(edit state, key)
   match current.phase() {
     :song if key is :escape | :enter => current.pause()
     :song => if action_for(key) is some(action) { current.press(action) }
+    :paused | :results(_) if is_waking => {}  // The player hasn't seen this screen yet.
     :paused if key is :escape | :enter => current.resume()
     :paused => handle_leaving_key(edit state, key)
     :pouring(_) => {}

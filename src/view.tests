@@ -267,6 +267,15 @@ test "keys typed while the program is held up leave the song paused, until the p
   expect player.sees("get ready")
 }
 
+test "a key typed while the pour is held up doesn't skip the results" {
+  var player = Player.in_song(0)
+  player.perform(32)
+  player.wait(1s)
+  player.session.advance(10s)
+  player.press(each("\r", "\x1b", "r", "m"))
+  expect player.sees("Every cup came home!")
+}
+
 // The proof covers the calls that return, and this shows that they do.
 test "the winning keys win each song from the very edges of their windows" {
   (song, gap) = (each(0..songs.all.size), each(18ms, 1s))
