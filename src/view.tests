@@ -261,6 +261,7 @@ test "keys typed while the program is held up leave the song paused, until the p
     player.wait(10ms)
   }
 
+  player.look()  // With no keys, it's a frame that ends the hold-up.
   player.wait(500ms)
   expect player.sees("P A U S E D") and player.game().play == before
   player.press("\r")
