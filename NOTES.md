@@ -9,10 +9,16 @@
   that you're about to get from your left.
 - **Does a missed beat lose the round?** The player "must hit every beat", but any sequence that
   gets the cups home wins. Here a miss costs timing points, and only the cups decide who wins.
-- **Whose is a key that's so late that it lands on the next beat, if that's a choice?** Rule 5 says
-  that it mustn't spoil the round, so a late clap leaves the choice open. But in First Sip the beat
-  before a choice is a flip, and an F that's over half a second late can't be told from choosing to
-  flip. It counts as that choice.
+- **Whose is an F or a P that's so far off its own beat that it lands on a choice?** It can't be told
+  from choosing, so it counts as that choice, and can lose the round. That takes a key over half a
+  second late, as with First Sip's flip. Or, if the choice is still open, it takes the next bar's
+  first key, as little as 0.2 s early. More room around each choice would help, but break the rhythm.
+- **Should a shorter freeze, or a frozen terminal, pause the song?** Here, no. A hold-up of under a
+  second can cost a beat, even a choice. And if only the terminal is stuck, as on a bad connection,
+  the song plays on unseen. A lower limit would interrupt slow machines more often, and noticing a
+  stuck terminal would mean asking it for replies.
+- **Should pausing cost anything?** Here it's free, so a player can pause to think before a choice, or
+  to retake a beat that they're late for, and still get three stars.
 - **Is the player one of the six friends?** Here, yes: there are six people and six cups.
 
 ## Rules that must always hold
@@ -20,11 +26,13 @@
 2. A cup's direction follows exactly from the flips that it has received.
 3. Every round can be won, because it's built backward from a winning sequence of choices.
 4. Any choices that get every cup home, right side up, win. No others do.
-5. Only my choices change where the cups end. Clumsy timing on another beat never spoils a round.
+5. Only my choices change where the cups end. If I make each in its window, clumsy timing on the
+   other beats never spoils the round, up to half a second either way.
 6. A lap gets wet only under an upside-down cup, and always does there.
 7. Every beat is judged once, and a key pressed between beats never improves my timing.
-8. The right key within a beat's window always hits it, and no beat is missed before that closes.
-9. A pause never moves a cup or changes my timing.
+8. The right key within a beat's window hits it, unless another key settled it first. No beat is
+   missed before its window closes.
+9. A pause never moves a cup or changes the timing that I've earned.
 10. The forecast is how the pour really goes, if I make that choice and then only pass.
 
 ## Other rules
@@ -36,7 +44,7 @@
 - A miss, a wrong key or a stray key ends the streak, and hides the forecast until the next hit.
 - A pause hides the table, and the next beat comes at least two seconds after it ends.
 - A song pauses by itself at Ctrl-Z, if the terminal is too small, or if the program is held up for
-  over a second. Keys typed during such a hold-up, or in the 250 ms after it, are dropped, but for Q.
+  over a second. Keys typed during such a hold-up, or in the 250 ms after it, are dropped, except Q.
 - Cups start scrambled, wherever building the round backward left them.
 - In the first three songs, only two, three and four of the friends have a trick in their routines.
 - Any song can be played at once. Best scores rank by stars and then by points, and aren't saved.

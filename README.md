@@ -25,6 +25,7 @@ friends repeat the tricks in their routines, and the tempo rises with every bar.
 The forecast beside the table shows how the cups will end if you only pass after your next choice.
 Green `\A/` is home, yellow is at the wrong seat, and red `/A\` is upside down. **Swap if that
 sends a cup to its owner. If not, flip if your cup would end upside down. Otherwise pass.**
+"Your cup" is the one that you'll be holding, whoever owns it, and the forecast names it.
 
 There are five songs. The first points to the right choice, the next two show where each choice
 leads, and the last two leave that to you. Timing earns up to 1,000 points. Each dry lap earns 150,
@@ -48,6 +49,9 @@ The proofs are about the game's state, and stop where it's drawn. They don't rul
   were made.
 
 **Beats and pauses**
+
+These are proved of the song's rules. That wrong keys, stray keys and the time of a missed beat get
+from the view to those rules is only tested.
 - An action plays the next beat just if it's within 180 ms of it, except that a clap always leaves
   a choice open. The right action is perfect within 60 ms, good within 120 ms, and otherwise early
   or late. A beat is missed when its window has closed, and no sooner.
@@ -56,6 +60,7 @@ The proofs are about the game's state, and stop where it's drawn. They don't rul
 - Pausing and resuming leave the cups, the grades and the streaks alone. So do waiting in a pause,
   any key there but retry and menu, and being held up for over a second. The next beat comes at
   least two seconds after a pause ends.
+- If the first thing after a hold-up of over a second is a key, it leaves the song paused.
 
 **The forecast**
 - At any point, on the winning path or off it, the forecast for Pass, Flip or Swap is how the cups
@@ -79,6 +84,8 @@ round has as many beats as its song.
   for losing choices as well as winning ones.
 - That the terminal's keys, clock and size reach the game, the arrows and capitals, the keys that
   pause, retry and work the menu, and winning after a pause.
+- That Ctrl-Z pauses, and that all the keys that pile up in a hold-up are dropped.
+- That the winning choices still win when the keys for other beats are up to half a second off.
 - How grades and stray keys average into the timing, how a streak grows, the exact tempos and the
   best scores.
 - That dealing follows the song's pattern and soon finds a round that passes its check, and that
