@@ -26,8 +26,8 @@
 2. A cup's direction follows exactly from the flips that it has received.
 3. Every round can be won, because it's built backward from a winning sequence of choices.
 4. Any choices that get every cup home, right side up, win. No others do.
-5. Only my choices change where the cups end. If I make each in its window, clumsy timing on the
-   other beats never spoils the round, up to half a second either way.
+5. Only my choices change where the cups end. If I make each in its window, and keep my keys in
+   order, being up to half a second off on the other beats never spoils the round.
 6. A lap gets wet only under an upside-down cup, and always does there.
 7. Every beat is judged once, and a key pressed between beats never improves my timing.
 8. The right key within a beat's window hits it, unless another key settled it first. No beat is

@@ -85,7 +85,7 @@ round has as many beats as its song.
 - That the terminal's keys, clock and size reach the game, the arrows and capitals, the keys that
   pause, retry and work the menu, and winning after a pause.
 - That Ctrl-Z pauses, and that all the keys that pile up in a hold-up are dropped.
-- That the winning choices still win when the keys for other beats are up to half a second off.
+- That the winning choices still win when the other keys are in order, but up to half a second off.
 - How grades and stray keys average into the timing, how a streak grows, the exact tempos and the
   best scores.
 - That dealing follows the song's pattern and soon finds a round that passes its check, and that
