@@ -1,25 +1,7 @@
 # Notes
 
 ## Open questions
-- **Does a flip or a swap replace the handoff?** The spec offers "a choice between" three moves, but
-  also speaks of "slipping in" flips and swaps. Here the circle hands the cups on at every choice,
-  and the player passes plainly, or slips in a flip or a swap first. If a choice could hold up the
-  circle, it would change where all six cups end, and nobody could work that out in time.
-- **What is "swapping hands"?** Here, the cup that you're about to give trades places with the one
-  that you're about to get from your left.
-- **Does a missed beat lose the round?** The player "must hit every beat", but any sequence that
-  gets the cups home wins. Here a miss costs timing points, and only the cups decide who wins.
-- **Whose is an F or a P that's so far off its own beat that it lands on a choice?** It can't be told
-  from choosing, so it counts as that choice, and can lose the round. That takes a key over half a
-  second late, as with First Sip's flip. Or, if the choice is still open, it takes the next bar's
-  first key, as little as 0.2 s early. More room around each choice would help, but break the rhythm.
-- **Should a shorter freeze, or a frozen terminal, pause the song?** Here, no. A hold-up of under a
-  second can cost a beat, even a choice. And if only the terminal is stuck, as on a bad connection,
-  the song plays on unseen. A lower limit would interrupt slow machines more often, and noticing a
-  stuck terminal would mean asking it for replies.
-- **Should pausing cost anything?** Here it's free, so a player can pause to think before a choice, or
-  to retake a beat that they're late for, and still get three stars.
-- **Is the player one of the six friends?** Here, yes: there are six people and six cups.
+None.
 
 ## Rules that must always hold
 1. No cup is ever lost or duplicated.
@@ -29,13 +11,26 @@
 5. Only my choices change where the cups end. If I make each in its window, and keep my keys in
    order, being up to half a second off on the other beats never spoils the round.
 6. A lap gets wet only under an upside-down cup, and always does there.
-7. Every beat is judged once, and a key pressed between beats never improves my timing.
+7. Every beat is judged once, unless I undo it in practice, and a key pressed between beats never
+   improves my timing.
 8. The right key within a beat's window hits it, unless another key settled it first. No beat is
    missed before its window closes.
-9. A pause never moves a cup or changes the timing that I've earned.
+9. Neither a pause nor a change of speed moves a cup or changes the timing that I've earned.
 10. The forecast is how the pour really goes, if I make that choice and then only pass.
+11. The game says that a round is lost only when no choices can still win it, and practice always
+    tells me as soon as that's so. A real round says nothing of it while it plays.
+12. Going back leaves no trace: the cups and the score end as if the undone beats had never been
+    played.
+13. Practice never sets or changes a best score.
 
 ## Other rules
+- The player is one of the six friends, so there are six people and six cups.
+- The circle hands the cups on at every choice. A flip or a swap is slipped in just before that.
+- A swap trades the cup that you're about to give for the one that you're about to get.
+- A miss costs timing points, and a missed choice is a pass. Only the cups decide who wins.
+- An F or a P that's so far off its own beat that it lands on a choice counts as that choice, and
+  can lose the round. That takes a key over half a second late or, if the choice is still open, the
+  next bar's first key as little as 0.2 s early.
 - A key within 60 ms of its beat is perfect (100%), within 120 ms good (75%), and within 180 ms
   early or late (40%). Timing is the average over the beats, and each stray key adds a zero to it.
 - The first key in a beat's window settles that beat, and a wrong one scores nothing. But a clap on
@@ -43,8 +38,30 @@
 - Stray keys are free during the count-in, after a pause until the next beat, and after the last beat.
 - A miss, a wrong key or a stray key ends the streak, and hides the forecast until the next hit.
 - A pause hides the table, and the next beat comes at least two seconds after it ends.
+- Pausing is free, even to think before a choice or to retake a late beat, and can't cost a star.
 - A song pauses by itself at Ctrl-Z, if the terminal is too small, or if the program is held up for
   over a second. Keys typed during such a hold-up, or in the 250 ms after it, are dropped, except Q.
+- A shorter hold-up doesn't pause the song, and can cost a beat, even a choice. If only the terminal
+  is stuck, as on a bad connection, the song plays on unseen.
 - Cups start scrambled, wherever building the round backward left them.
 - In the first three songs, only two, three and four of the friends have a trick in their routines.
 - Any song can be played at once. Best scores rank by stars and then by points, and aren't saved.
+- A round is lost at the first choice after which no choices can bring every cup home upright. Its
+  results name that bar, the choice or the miss, and every choice that would have kept a way home.
+
+## Practice
+- T in the menu deals just as Enter does, so the next T or Enter gets the next round.
+- T at any pause or results, even in practice, practices that round: from the bar that lost it, as
+  if I had gone back there, or else from the beginning. A real try that's left this way is given up.
+- The speed starts at 70%, and is kept until I quit. It changes only in a pause, by 10 points, from
+  50% to 100%. The windows stay the same in real time. The bpm shown is the one that's played.
+- Every song's forecast shows all three choices. Only the first song points to one, and a slip still
+  hides the forecast.
+- B goes back to the start of the bar that holds the last beat played, and plays on as after a
+  pause. It works in the quiet before the pour, but not in the pour. With no beat played, it doesn't
+  even end a pause.
+- A losing choice pauses the song once, before any later beat is judged, unless it's the last one.
+  The screen says that there's no way home until that choice is undone.
+- If a key is the first thing to come after a losing choice's window closes, it was meant for the
+  song, so only B and Q act on the warning.
+- At the results, Enter plays the same round for real. There or in a pause, R restarts practice.
