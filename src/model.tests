@@ -38,3 +38,24 @@ pub fn cups_after(round: Round, beats: Size, choices: [Trick]) -> List<u8> {
 pub fn cups_at_pour(round: Round, choices: [Trick]) -> List<u8> {
   cups_after(round, round.beats.size, choices)
 }
+
+// Returns every sequence of choices that wins this round.
+pub fn ways_home(round: Round) -> List<List<Trick>> {
+  bars = round.beats.size / 8
+  List
+    .filled_by(3.pow(bars), number => {
+      List.filled_by(bars, bar => Trick.all[number / 3.pow(bar) % 3])
+    })
+    .filter(choices => cups_at_pour(round, choices) == initials.bytes)
+}
+
+// Returns the first bar, counting from 0, where these choices have left every one of `ways`, and
+// the choices that wouldn't have.
+pub fn loss(ways: [List<Trick>], choices: [Trick]) -> (Int, List<Trick>)? {
+  for bar, choice in choices {
+    open = Trick.all.filter(trick => ways.any(way => way[..bar + 1] == choices[..bar] + [trick]))
+    if not open.has(choice) { return (bar, open) }
+  }
+
+  none
+}

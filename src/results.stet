@@ -2,10 +2,12 @@
 import extra/tui { Frame }
 import ./circle { Move, seat_count }
 import ./game { Game }
+import ./losses { Loss }
 import ./paint { bold, ink }
 import ./panels { left }
 import ./pour { Score }
 import ./rounds { Round }
+import ./songs
 
 pub fn stars(score: Score) -> Text { "★ ".repeat(score.stars()) + "☆ ".repeat(3 - score.stars()) }
 
@@ -44,6 +46,19 @@ pub fn draw(edit frame: Frame, current: Game) {
     answer = choices(play.round, play.round.winning_moves)
     frame.put(1, 20, "One way home  {answer}", ink(paint.good))
   }
+
+  if losses.find(play) is some(loss) { frame.put(1, 21, explain(loss), bold(paint.bad)) }
+}
+
+fn explain(loss: Loss) -> Text {
+  mistake = match loss.chosen {
+    some(trick) => "chose {panels.choice_name(trick)}"
+    none => "missed the choice"
+  }
+
+  names = loss.alternatives.map(trick => "{panels.choice_name(trick)}")
+  better = if names is [only] { "only {only}" } else { names.join(" or ") }
+  "Lost in bar {loss.beat / songs.bar_size + 1}: you {mistake}, and {better} kept a way home."
 }
 
 fn entry(name: Str, value: Str) -> Text { name.pad_end(16) + value.pad_start(10) }

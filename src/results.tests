@@ -12,10 +12,17 @@ fn spelled(tricks: [Trick]) -> Text {
   tricks.map(trick => "{["Pass", "Flip", "Swap"][Int(trick)]}").join("  ")
 }
 
+fn where_lost(ways: [List<Trick>], chosen: [Trick]) -> Text {
+  (bar, open) = model.loss(ways, chosen) else return ""
+  better = if open.size == 1 { "only {spelled(open)}" } else { spelled(open).replace("  ", " or ") }
+  "Lost in bar {bar + 1}: you chose {spelled([chosen[bar]])}, and {better} kept a way home."
+}
+
 test "the results are right for every way to choose in a round of the first song" {
   chosen = [each(Trick.all), each(Trick.all), each(Trick.all), each(Trick.all)]
   var player = Player.in_song(0)
   cups = model.cups_at_pour(player.game().play.round, chosen)
+  ways = model.ways_home(player.game().play.round)
   dry = cups.count(model.is_upright)
   home = circle.seats.count(seat => cups[seat] == model.initials[seat])
   pour_points = 150 * home + 75 * (dry - home)
@@ -35,6 +42,7 @@ test "the results are right for every way to choose in a round of the first song
   expect panel_row(player, 12) == "Pour points {pour_points}"
   expect panel_row(player, 14) == "Score {pour_points + 1000}"
   expect player.sees("You chose     {spelled(chosen)}")
+  expect player.reads(1, 21, 79).trim() == where_lost(ways, chosen)
 
   // Only a win moves on, as the help for Enter says.
   expect player.sees(if home == 6 { "Enter next song" } else { "Enter new round" })
@@ -66,4 +74,25 @@ test "the answer that a lost round shows wins the next try" {
   player.choose(answer.words().filter_map(word => Trick.from_name(word)))
   player.wait(6s)
   expect player.sees("Every cup came home!")
+}
+
+test "a real round says nothing of a loss until its results, which name a missed choice" {
+  var player = Player.in_song(1, seed: 5)
+  player.perform(7)
+  player.miss()
+  for _ in 0..32 {
+    expect player.game().phase() is :song
+    expect not player.sees("Lost") and not player.sees("way home")
+    player.hit(:plain)
+  }
+
+  player.wait(6s)
+  expect player.sees("Lost in bar 1: you missed the choice, and Flip or Swap kept a way home.")
+}
+
+test "the results of the longest song name the bar that lost it" {
+  var player = Player.in_song(4, seed: 3)
+  player.choose(List.filled(10, Trick.plain))
+  player.wait(6s)
+  expect player.sees("Lost in bar 4: you chose Pass, and only Swap kept a way home.")
 }

@@ -74,6 +74,9 @@ pub fn Player.choose(edit self, choices: [Trick]) {
   }
 }
 
+// Lets the next beat go by, until just after its window has closed.
+pub fn Player.miss(edit self) { @wait_for_beat(200ms) }
+
 pub fn Player.sees(self, text: Str) -> Bool { @screen.contains(text) }
 
 pub fn Player.reads(self, column: Size, row: Size, width: Size) -> Text {
