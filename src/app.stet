@@ -3,7 +3,7 @@ import random { Rng }
 import ./forecast
 import ./game { Game }
 import ./pour { Score }
-import ./songs
+import ./songs { Speed }
 
 // A longer gap between frames means that the program was stopped by a signal, or starved of time.
 const longest_frame = 1s
@@ -17,8 +17,10 @@ pub type App {
   woke_at: Duration? = none,  // when the last hold-up ended
   pub readonly selected: Size = 0,
   pub readonly best_by_song: Map<Size, Score> = Map(),
+  practice_speed: Speed = 70,
   pub game: Game? = none,
 }
+  claim every pub method except [advance_to] { identical(@best_by_song, old @best_by_song) }
 
 pub fn App.new(seed: u64) -> App { App { rng: random.new(seed) } }
 
@@ -30,9 +32,21 @@ pub fn App.deal(edit self) {
   @game = Game.new(song, forecast.readable_deal(song, edit @rng))
 }
 
-// Plays the same round again.
+// Plays the same round again from the beginning, as practice if the last try was.
 pub fn App.retry(edit self) {
+  last = @game else return
+  if not last.is_practice() { return @play_for_real() }
+  @game = Game.new_practice(last.song, last.play.round, @practice_speed)
+}
+
+pub fn App.play_for_real(edit self) {
   if @game is some(last) { @game = Game.new(last.song, last.play.round) }
+}
+
+pub fn App.practice(edit self) {
+  if @game is some(last) {
+    @game = Game.new_practice(last.song, last.play.round, @practice_speed)
+  }
 }
 
 pub fn App.earns_next_song(self, score: Score) -> Bool {
@@ -66,6 +80,10 @@ pub fn App.advance_to(edit self, now: Duration) {
       and current.play.time == was.play.time + elapsed
   }
 
+  // Only a real round sets or changes a best score.
+  claim (old @game is some(was) and not was.is_practice())
+    or identical(@best_by_song, old @best_by_song)
+
   if now - @clock > longest_frame and edit @game is some(held) and held.is_moving() {
     held.pause()
     @woke_at = now
@@ -73,7 +91,9 @@ pub fn App.advance_to(edit self, now: Duration) {
 
   if edit @game is some(current) { current.advance(now - @clock) }
   @clock = now
-  if @game is some(current) and current.phase() is :results(score) { @record(score) }
+  if @game is some(current) and not current.is_practice() and current.phase() is :results(score) {
+    @record(score)
+  }
 }
 
 // Stars come first, so that a well-timed loss never replaces a win.

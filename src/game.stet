@@ -3,7 +3,7 @@ import ./circle { seat_count }
 import ./performance { Action, Performance, fits }
 import ./pour { Score }
 import ./rounds { Round }
-import ./songs { Song }
+import ./songs { Help, Song, Speed, full_speed }
 
 // The quiet between the last beat and the first pour.
 const suspense = 900ms
@@ -16,9 +16,12 @@ pub type Phase =
   | pouring(Int)  // at this seat
   | results(Score)
 
+pub data Practice { speed: Speed }
+
 pub type Game {
   pub readonly song: Song,
   pub readonly play: Performance,
+  pub readonly practice: Practice? = none,  // none in a real round
   pub readonly since_move: Duration = 0s,
   pub readonly is_paused: Bool = false,
   pub shows_answer: Bool = false,
@@ -27,9 +30,23 @@ pub type Game {
   claim every method {
     if old @is_paused { @play.stands_as(old @play) }
   }
+  // Practice never turns into a real round.
+  claim every method { (@practice is none) == (old @practice is none) }
 
 pub fn Game.new(take song: Song, take round: Round) -> Game {
   Game { play: Performance.new(round, song.beat_times()), song }
+}
+
+pub fn Game.new_practice(take song: Song, take round: Round, speed: Speed) -> Game {
+  Game { play: Performance.new(round, song.beat_times(speed)), song, practice: Practice { speed } }
+}
+
+pub fn Game.is_practice(self) -> Bool { @practice is not none }
+pub fn Game.speed(self) -> Speed { @practice?.speed else full_speed }
+
+// Practice shows where each choice leads, in every song.
+pub fn Game.help(self) -> Help {
+  if @is_practice() and @song.help is :forecast { :previews } else { @song.help }
 }
 
 pub fn Game.advance(edit self, elapsed: Duration) {

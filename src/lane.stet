@@ -1,4 +1,4 @@
-// The lane along which the beats slide toward the mark, and the line of figures at the top.
+// The lane along which the beats slide toward the mark, and the figures at the top.
 import extra/tui { Color, Frame }
 import ./game { Game }
 import ./paint { badge, bold, centered, ink }
@@ -47,8 +47,9 @@ pub fn draw(edit frame: Frame, current: Game) {
 }
 
 fn draw_count_in(edit frame: Frame, current: Game) {
+  beat_length = current.song.beat_length(0, current.speed())
   for count in 1..songs.count_in {
-    wait = current.play.beat_times[0] - current.song.beat_length(0) * count - current.play.time
+    wait = current.play.beat_times[0] - beat_length * count - current.play.time
     if wait >= 0s {
       centered(edit frame, column_for(wait), rail, " {count} ", bold(paint.white))
     }
@@ -79,7 +80,10 @@ pub fn draw_figures(edit frame: Frame, current: Game) {
   (song, tally, beat) = (current.song, current.play.tally, current.current_beat())
   frame.put(1, 0, "♪ {song.title}", bold(paint.lemon))
   frame.put(22, 0, "bar {beat / songs.bar_size + 1}/{song.bars}", ink(paint.gray))
-  frame.put(34, 0, "{song.tempo(beat)} bpm", ink(paint.gray))
+  frame.put(34, 0, "{(song.tempo(beat) * current.speed() + 50) / 100} bpm", ink(paint.gray))
   frame.put(50, 0, "timing {tally.percent()}%", ink(paint.white))
   frame.put(68, 0, "streak {tally.streak}", ink(paint.white))
+  if current.practice is some(practice) {
+    frame.put(1, 1, " PRACTICE at {practice.speed}% speed ", badge(paint.good))
+  }
 }

@@ -51,5 +51,10 @@ pub fn draw(edit frame: Frame, state: App) {
     }
   }
 
-  paint.key_help(edit frame, [("↑↓", "choose a song"), ("Enter", "play"), ("Q", "quit")])
+  paint.key_help(edit frame, [
+    ("↑↓", "choose a song"),
+    ("Enter", "play"),
+    ("T", "practice"),
+    ("Q", "quit"),
+  ])
 }

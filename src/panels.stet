@@ -69,8 +69,8 @@ pub fn draw_forecast(edit frame: Frame, current: Game) {
   }
 
   for index, trick in Trick.all {
-    if current.song.help is :forecast and trick is not :plain { continue }
-    is_advised = current.song.help is :coach and forecast.advice(now, beats_left) == trick
+    if current.help() is :forecast and trick is not :plain { continue }
+    is_advised = current.help() is :coach and forecast.advice(now, beats_left) == trick
     frame.put(left, 13 + index, choice_name(trick), ink(paint.white))
     if is_advised {
       frame.put(left, 13 + index, "{choice_name(trick)} »", badge(paint.lemon))
@@ -79,7 +79,7 @@ pub fn draw_forecast(edit frame: Frame, current: Game) {
     draw_ending(edit frame, 13 + index, forecast.ending(now, beats_left, trick))
   }
 
-  if current.song.help is :forecast {
+  if current.help() is :forecast {
     point_to_hands(edit frame, at_choice, forecast.ending(now, beats_left, :plain))
   }
 

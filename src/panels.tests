@@ -34,7 +34,7 @@ fn expect_forecast(viewer: Player, song: Size, chosen: [Trick]) {
   expect viewer.reads(56, 12, 22) == "You Ada Bo  Cy  Di  Ed"
   expect_row(viewer, 13, "Pass", passed)
   expect viewer.sees("»") == (song == 0)
-  if song < 3 {
+  if song < 3 or viewer.game().is_practice() {
     expect_row(viewer, 14, "Flip", model.cups_at_pour(round, chosen + [Trick.flip]))
     expect_row(viewer, 15, "Swap", model.cups_at_pour(round, chosen + [Trick.swap]))
     return
@@ -55,6 +55,17 @@ test "the forecast is right before every beat, on the winning path or off it" {
   for at in 0..songs.all[song].beat_count() {
     expect_forecast(viewer, song, choices[..at / 8])
     viewer.hit(choices[at / 8])
+  }
+}
+
+test "in practice, every song's forecast shows all three choices" {
+  song = each(0..songs.all.size)
+  var viewer = Player.in_practice(song)
+  round = viewer.game().play.round
+  choices = round.choices_in(round.winning_moves)
+  for bar, choice in choices {
+    expect_forecast(viewer, song, choices[..bar])
+    viewer.choose([choice])
   }
 }
 

@@ -26,6 +26,12 @@ pub fn Player.in_song(index: Size, seed: u64 = 1) -> Player {
   player
 }
 
+pub fn Player.in_practice(index: Size, seed: u64 = 1) -> Player {
+  var player = Player.new(seed)
+  player.press("\x1b[B".repeat(index) + "t")
+  player
+}
+
 pub fn Player.look(edit self) {
   @frame =
     @session.render((edit provider) => with ui.View = edit provider { view.show(edit @state) })

@@ -9,6 +9,11 @@ pub const count_in = 4
 // Beats a minute.
 pub type Tempo = Int where 60 <= it <= 160
 
+// The percentage of a song's tempo at which it's played.
+pub type Speed = Int where 50 <= it <= 100
+
+pub const full_speed: Speed = 100
+
 // It takes two bars for the tempo to rise, and the results have room to list eleven choices.
 pub type Bars = Int where 2 <= it <= 11
 
@@ -92,26 +97,30 @@ pub fn Song.tempo(self, beat: Size) -> Int {
 }
 
 // Returns the time from this beat to the next.
-pub fn Song.beat_length(self, beat: Size) -> Duration { 1m / @tempo(beat) }
+pub fn Song.beat_length(self, beat: Size, speed: Speed) -> Duration {
+  1m * full_speed / (@tempo(beat) * speed)
+}
 
 // Returns when each beat falls, from the start of the count-in.
-pub fn Song.beat_times(self) -> List<Duration> {
+pub fn Song.beat_times(self, speed: Speed = full_speed) -> List<Duration> {
+  spec longest_beat = if speed == full_speed { 1s } else { 2s }
   claim result.size == @beat_count() and is_playable(result)
+  claim every time in result { time <= longest_beat * 120 }
 
-  var times = List<Duration>(), time = @beat_length(0) * count_in
+  var times = List<Duration>(), time = @beat_length(0, speed) * count_in
   for beat in 0..@beat_count() {
-    invariant times.size == beat and is_playable(times) and 180ms < time <= 1s * (count_in + beat)
+    invariant times.size == beat and is_playable(times)
+    invariant 180ms < time <= longest_beat * (count_in + beat)
 
     times.push(time)
-    time += @beat_length(beat)
+    time += @beat_length(beat, speed)
   }
 
   times
 }
 
 // Each beat's window opens after the song has started, and after the one before it has closed.
-// The last is within two minutes.
 pub spec fn is_playable(times: [Duration]) -> Bool {
-  every at in 0..times.size { 180ms < times[at] <= 2m }
+  every at in 0..times.size { 180ms < times[at] }
     and every at in 1..times.size { times[at - 1] + 180ms < times[at] - 180ms }
 }

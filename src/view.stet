@@ -16,15 +16,6 @@ import ./scene
 
 const frame_time = 18ms
 
-const song_keys = [
-  ("Space", "clap"),
-  ("F", "flip"),
-  ("P", "pass"),
-  ("S", "swap hands"),
-  ("Enter", "pause"),
-  ("Q", "quit"),
-]
-
 table action_for(key: Key) -> Action? {
   :char(' ') or :down  => :clap
   :char('f') or :up    => :flip
@@ -85,8 +76,8 @@ fn press_key(edit state: App, key: Key, now: Duration) {
 }
 
 fn handle_key(edit state: App, key: Key) {
-  // In a pause, only retrying or leaving for the menu can disturb the game.
-  claim if old state.game is some(was) and was.is_paused and key is not :char('r' | 'm') {
+  // In a pause, only retrying, practicing or leaving for the menu can disturb the game.
+  claim if old state.game is some(was) and was.is_paused and key is not :char('r' | 't' | 'm') {
     state.game is some(now) and now.play.stands_as(was.play)
   }
 
@@ -101,6 +92,7 @@ fn handle_key(edit state: App, key: Key) {
     :paused => handle_leaving_key(edit state, key)
     :pouring(_) => {}
     :results(_) if key is :char('a') => current.shows_answer = true
+    :results(_) if key is :enter and current.is_practice() => state.play_for_real()
     :results(score) if key is :enter => {
       if state.earns_next_song(score) { state.select(1) }
       state.deal()
@@ -112,6 +104,7 @@ fn handle_key(edit state: App, key: Key) {
 fn handle_leaving_key(edit state: App, key: Key) {
   match key {
     :char('r') => state.retry()
+    :char('t') => state.practice()
     :char('m') | :escape => state.game = none
     else => {}
   }
@@ -122,6 +115,10 @@ fn handle_menu_key(edit state: App, key: Key) {
     :up => state.select(-1)
     :down => state.select(1)
     :enter | :char(' ') => state.deal()
+    :char('t') => {
+      state.deal()
+      state.practice()
+    }
     else => {}
   }
 }
@@ -154,32 +151,41 @@ fn draw_game(edit stage: Frame, state: App, current: Game) {
       panels.draw_routines(edit stage, current)
       panels.draw_forecast(edit stage, current)
       lane.draw(edit stage, current)
-      paint.key_help(edit stage, song_keys)
     }
     :paused => {
       paint.centered(edit stage, paint.columns / 2, 11, "  P A U S E D  ", paint.badge(paint.lemon))
-      paint.key_help(edit stage, [
-        ("Enter", "resume"),
-        ("R", "retry"),
-        ("M", "menu"),
-        ("Q", "quit"),
-      ])
     }
     :pouring(seat) => {
       scene.draw_pour(edit stage, current.play.circle, seat)
       stage.put(panels.left, 9, "Here comes the lemonade…", paint.bold(paint.lemon))
     }
-    :results(score) => {
+    :results(_) => {
       scene.draw_pour(edit stage, current.play.circle, seat_count)
       results.draw(edit stage, current)
+    }
+  }
+
+  paint.key_help(edit stage, keys_for(state, current) + [("Q", "quit")])
+}
+
+// Returns the keys that work on the game's screen, besides Q, and what each does.
+fn keys_for(state: App, current: Game) -> List<(Str, Str)> {
+  again = [("R", if current.is_practice() { "restart" } else { "retry" }), ("T", "practice")]
+  match current.phase() {
+    :song => [
+      ("Space", "clap"),
+      ("F", "flip"),
+      ("P", "pass"),
+      ("S", "swap hands"),
+      ("Enter", "pause"),
+    ]
+    :paused => [("Enter", "resume")] + again + [("M", "menu")]
+    :pouring(_) => []
+    :results(_) if current.is_practice() =>
+      [("Enter", "for real")] + again + [("A", "answer"), ("M", "menu")]
+    :results(score) => {
       onward = if state.earns_next_song(score) { "next song" } else { "new round" }
-      paint.key_help(edit stage, [
-        ("Enter", onward),
-        ("R", "retry"),
-        ("A", "show an answer"),
-        ("M", "menu"),
-        ("Q", "quit"),
-      ])
+      [("Enter", onward)] + again + [("A", "show an answer"), ("M", "menu")]
     }
   }
 }

@@ -303,7 +303,7 @@ test "a pause offers a fresh try at the same round, or the menu" {
   fresh = player.game().play
   player.perform(9)
   player.press("\r")
-  expect player.sees("Enter resume   R retry   M menu   Q quit")
+  expect player.sees("Enter resume   R retry   T practice   M menu   Q quit")
   player.press("r")
   expect player.sees("get ready") and player.game().play == fresh
   player.press("\rm")

@@ -1,0 +1,102 @@
+// Practice, as the player sees it.
+import ./sessions { Player }
+import ./songs
+
+// Returns the milliseconds from this beat to the next, to the nearest one.
+fn beat_ms(player: Player, beat: Size = 0) -> Int {
+  times = player.game().play.beat_times
+  (times[beat + 1] - times[beat] + 500us).ms()
+}
+
+fn key_help(player: Player) -> Text { player.reads(1, 23, 79).trim() }
+
+test "T practices the round that Enter would have dealt, and leaves the later deals alone" {
+  (song, key) = (each(0..songs.all.size), each("t", "T"))
+  var player = Player.new(3), real = Player.in_song(song, seed: 3)
+  expect key_help(player) == "↑↓ choose a song   Enter play   T practice   Q quit"
+  player.press("\x1b[B".repeat(song) + key)
+  expect player.game().play.round == real.game().play.round
+  expect player.sees("PRACTICE at 70% speed") and not real.sees("PRACTICE")
+  player.press("\rm\r")
+  real.press("\rm\r")
+  expect player.screen == real.screen and player.game().play == real.game().play
+}
+
+test "practice runs at 70% of a tempo that still rises, and counts in at that speed" {
+  var player = Player.in_practice(0, seed: 3)
+  expect [0, 8, 16, 24].map(beat => beat_ms(player, beat)) == [1299, 1190, 1099, 1020]
+  expect player.sees("46 bpm")
+  for count in ["3", "2", "1"] {
+    player.wait(1298ms)  // A count leaves the lane as soon as it is due.
+    expect player.reads(16, 20, 1) == count
+  }
+}
+
+test "a win in practice sets no best score, but Enter then plays the round for real" {
+  var player = Player.in_practice(0, seed: 3)
+  round = player.game().play.round
+  player.choose([:flip, :plain, :swap, :plain])
+  player.wait(2s)
+  expect player.sees("Here comes the lemonade") and player.sees("PRACTICE at 70% speed")
+  player.wait(4s)
+  expect player.sees("★ ★ ★") and player.sees("1900") and player.sees("PRACTICE at 70% speed")
+  if each(false, true) {
+    player.press("m")
+    expect player.sees("choose a song") and not player.sees("★") and not player.sees("1900")
+    return
+  }
+
+  player.press("\r")
+  expect player.game().play.round == round and beat_ms(player) == 909
+  expect player.sees("bar 1/4") and not player.sees("PRACTICE")
+  player.choose([:flip, :plain, :swap, :plain])
+  player.wait(6s)
+  player.press("m")
+  expect player.reads(51, 17, 11) == "★ ★ ★  1900"
+}
+
+test "a better score in practice doesn't replace a real one" {
+  var player = Player.in_song(0, seed: 3)
+  player.perform(1)
+  player.press(" ")
+  player.perform(31)
+  player.wait(6s)
+  player.press("t")
+  player.perform(32)
+  player.wait(6s)
+  expect player.sees("1900")
+  player.press("m")
+  expect player.reads(51, 17, 11) == "★ ★ ★  1860"
+}
+
+test "T or R in a pause or at the results starts a round that isn't lost from the beginning" {
+  (is_practice, key) = each((false, "t"), (true, "t"), (true, "r"))
+  var player = if is_practice { Player.in_practice(0) } else { Player.in_song(0) }
+  player.perform(9)
+  if each(false, true) {
+    player.press("\r")
+  } else {
+    player.perform(23)
+    player.wait(6s)
+  }
+
+  player.press(key)
+  fresh = Player.in_practice(0)
+  expect player.screen == fresh.screen and player.game().play == fresh.game().play
+}
+
+test "each screen of a game lists its keys" {
+  var real = Player.in_song(0), player = Player.in_practice(0)
+  expect key_help(player) == "Space clap   F flip   P pass   S swap hands   Enter pause   Q quit"
+  player.press("\r")
+  expect key_help(player) == "Enter resume   R restart   T practice   M menu   Q quit"
+  player.press("\r")
+  player.perform(32)
+  player.wait(1s)
+  expect key_help(player) == "Q quit"
+  player.wait(5s)
+  expect key_help(player) == "Enter for real   R restart   T practice   A answer   M menu   Q quit"
+  real.wait(1m)
+  expect key_help(real)
+    == "Enter new round   R retry   T practice   A show an answer   M menu   Q quit"
+}
