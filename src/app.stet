@@ -49,6 +49,14 @@ pub fn App.practice(edit self) {
   }
 }
 
+// Changes the speed by `step` points, if practice is paused.
+pub fn App.change_speed(edit self, step: Int) {
+  edit current = @game else return
+  if not current.is_practice() or not current.is_paused { return }
+  @practice_speed = (@practice_speed + step).clamp(songs.slowest_speed, songs.full_speed)
+  current.set_speed(@practice_speed)
+}
+
 pub fn App.earns_next_song(self, score: Score) -> Bool {
   score.is_win and @selected + 1 < songs.all.size
 }

@@ -27,7 +27,7 @@ pub type Game {
   pub shows_answer: Bool = false,
 }
   // While the game is paused, nothing moves a cup or changes the timing.
-  claim every method {
+  claim every method except [set_speed] {
     if old @is_paused { @play.stands_as(old @play) }
   }
   // Practice never turns into a real round.
@@ -87,6 +87,15 @@ pub fn Game.resume(edit self) {
 
   @is_paused = false
   @play.lead_in(time_to_get_ready)
+}
+
+pub fn Game.set_speed(edit self, speed: Speed) {
+  require @practice is not none
+
+  claim @play.is_retimed_from(old @play)
+
+  @play.retime(@song.beat_times(speed), @play.time * @speed() / speed)
+  @practice = Practice { speed }
 }
 
 // Returns the beat that's coming, or the last one when the song is over.

@@ -33,7 +33,7 @@ pub type Performance {
   claim every at in 0..@moves.size { @round.beats[at].allows(@moves[at]) }
   claim @circle == played(@round.start, @moves)
   // Nothing changes the round, takes back a move or judges a beat again.
-  claim every method { @continues(old self) }
+  claim every method except [retime] { @continues(old self) }
 
 pub spec fn Performance.continues(self, earlier: Performance) -> Bool {
   count = earlier.moves.size
@@ -50,6 +50,11 @@ pub spec fn Performance.stands_as(self, earlier: Performance) -> Bool {
     and @moves == earlier.moves
     and @circle == earlier.circle
     and @tally == earlier.tally
+}
+
+// Whether nothing has changed but the clock and when the beats fall.
+pub spec fn Performance.is_retimed_from(self, earlier: Performance) -> Bool {
+  self == Performance { ..earlier, beat_times: @beat_times, time: @time }
 }
 
 // Whether the next beat is near enough for a key to play it, once `elapsed` has passed.
@@ -124,6 +129,15 @@ pub fn Performance.lead_in(edit self, lead: Duration) {
 
   if @next_beat_time() is some(due) { @time = min(@time, due - lead) }
   @is_leading_in = true
+}
+
+// Moves to the same point of the song, played at another speed.
+pub fn Performance.retime(edit self, take beat_times: List<Duration>, time: Duration) {
+  require beat_times.size == @round.beats.size
+
+  claim @is_retimed_from(old self)
+
+  (@beat_times, @time) = (beat_times, time)
 }
 
 pub fn Performance.press(edit self, action: Action) {

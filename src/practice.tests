@@ -1,4 +1,5 @@
 // Practice, as the player sees it.
+import ./helpers
 import ./sessions { Player }
 import ./songs
 
@@ -89,7 +90,7 @@ test "each screen of a game lists its keys" {
   var real = Player.in_song(0), player = Player.in_practice(0)
   expect key_help(player) == "Space clap   F flip   P pass   S swap hands   Enter pause   Q quit"
   player.press("\r")
-  expect key_help(player) == "Enter resume   R restart   T practice   M menu   Q quit"
+  expect key_help(player) == "Enter resume   -/+ speed   R restart   T practice   M menu   Q quit"
   player.press("\r")
   player.perform(32)
   player.wait(1s)
@@ -99,4 +100,78 @@ test "each screen of a game lists its keys" {
   real.wait(1m)
   expect key_help(real)
     == "Enter new round   R retry   T practice   A show an answer   M menu   Q quit"
+}
+
+test "the speed moves by ten points in a pause, from 50% to 100%, and is remembered" {
+  var player = Player.in_practice(0, seed: 3)
+  player.press("\r")
+  for speed in [60, 50, 50] {
+    player.press("-")
+    expect player.sees("PRACTICE at {speed}% speed") and player.sees("P A U S E D")
+  }
+
+  player.press("\r")
+  expect beat_ms(player) == 1818 and player.sees("33 bpm")
+  player.wait_for_beat(150ms)
+  player.press(" ")
+  player.miss()
+  expect player.game().play.tally.grades == [:late, :missed]
+
+  player.press("\r")
+  faster = each("+", "=")
+  for speed in [60, 70, 80, 90, 100, 100] {
+    player.press(faster)
+    expect player.sees("PRACTICE at {speed}% speed")
+  }
+
+  player.press(each("mt", "r", "t", "m\r\rt"))
+  expect player.sees("PRACTICE at 100% speed") and beat_ms(player) == 909
+}
+
+test "a change of speed keeps the cups, the grades and the place in the song" {
+  (keys, wait_ms) = each(("--", 7273), ("+++", 3636), ("-+", 5195))
+  var player = Player.in_practice(0, seed: 3)
+  player.press("\r{keys}\r")
+  expect (player.game().play.beat_times[0] - player.game().play.time + 500us).ms() == wait_ms
+
+  player.press("\r+++++---\r")
+  player.perform(10)
+  player.press(" ")
+  player.wait_for_beat(170ms)
+  before = player.game().play
+  player.press("\r{keys}\r")
+  after = player.game().play
+  expect (after.circle, after.moves, after.tally) == (before.circle, before.moves, before.tally)
+  expect after.next_beat_time() == after.time + 2s
+  player.perform(22)
+  expect player.game().play.circle.is_home() and player.sees("streak 22")
+}
+
+test "the speed keys do nothing in a real round, or outside a pause" {
+  key = each("-", "+", "=")
+  var player = Player.new()
+  player.press("{key}\r{key}\r{key}\r")
+  expect player.game().play == Player.in_song(0).game().play
+  player.wait(1m)
+  player.press("{key}m{key}t")
+  player.perform(1)
+  player.press(key)
+  player.perform(31)
+  player.wait(6s)
+  player.press("{key}r")
+  expect player.sees("PRACTICE at 70% speed")
+}
+
+test "at any speed, a key is judged by the same windows, and is never within reach of two beats" {
+  (song, presses) = (each(0..songs.all.size), each(0..=5))
+  var player = Player.in_practice(song)
+  player.press("\r--{"+".repeat(presses)}\r")
+  for offset in [60ms, -61ms, 120ms, -121ms, 180ms, 181ms] {
+    player.wait_for_beat(offset)
+    beat = player.game().play.beats_left()[0]
+    player.press(helpers.key_for(helpers.action_for(beat, beat.move(:plain))))
+  }
+
+  expect player.game().play.tally.grades == [:perfect, :good, :good, :early, :late, :missed]
+  expect beat_ms(player, songs.all[song].beat_count() - 2) > 360
 }

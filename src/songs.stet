@@ -10,9 +10,10 @@ pub const count_in = 4
 pub type Tempo = Int where 60 <= it <= 160
 
 // The percentage of a song's tempo at which it's played.
-pub type Speed = Int where 50 <= it <= 100
+pub type Speed = Int where slowest_speed <= it <= full_speed
 
-pub const full_speed: Speed = 100
+pub const slowest_speed = 50
+pub const full_speed = 100
 
 // It takes two bars for the tempo to rise, and the results have room to list eleven choices.
 pub type Bars = Int where 2 <= it <= 11

@@ -15,6 +15,7 @@ import ./results
 import ./scene
 
 const frame_time = 18ms
+const speed_step = 10
 
 table action_for(key: Key) -> Action? {
   :char(' ') or :down  => :clap
@@ -78,7 +79,12 @@ fn press_key(edit state: App, key: Key, now: Duration) {
 fn handle_key(edit state: App, key: Key) {
   // In a pause, only retrying, practicing or leaving for the menu can disturb the game.
   claim if old state.game is some(was) and was.is_paused and key is not :char('r' | 't' | 'm') {
-    state.game is some(now) and now.play.stands_as(was.play)
+    state.game is some(now)
+      and if was.is_practice() and key is :char('-' | '+' | '=') {
+        now.play.is_retimed_from(was.play)
+      } else {
+        now.play.stands_as(was.play)
+      }
   }
 
   if key is :char('q') { return ui.quit() }
@@ -89,6 +95,8 @@ fn handle_key(edit state: App, key: Key) {
     :song => if action_for(key) is some(action) { current.press(action) }
     :paused | :results(_) if is_waking => {}  // The player hasn't seen this screen yet.
     :paused if key is :escape | :enter => current.resume()
+    :paused if key is :char('-') => state.change_speed(-speed_step)
+    :paused if key is :char('+' | '=') => state.change_speed(speed_step)
     :paused => handle_leaving_key(edit state, key)
     :pouring(_) => {}
     :results(_) if key is :char('a') => current.shows_answer = true
@@ -179,6 +187,8 @@ fn keys_for(state: App, current: Game) -> List<(Str, Str)> {
       ("S", "swap hands"),
       ("Enter", "pause"),
     ]
+    :paused if current.is_practice() =>
+      [("Enter", "resume"), ("-/+", "speed")] + again + [("M", "menu")]
     :paused => [("Enter", "resume")] + again + [("M", "menu")]
     :pouring(_) => []
     :results(_) if current.is_practice() =>
