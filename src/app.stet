@@ -44,9 +44,7 @@ pub fn App.play_for_real(edit self) {
 }
 
 pub fn App.practice(edit self) {
-  if @game is some(last) {
-    @game = Game.new_practice(last.song, last.play.round, @practice_speed)
-  }
+  if @game is some(last) { @game = last.practiced(@practice_speed) }
 }
 
 // Changes the speed by `step` points, if practice is paused.

@@ -1,9 +1,10 @@
 // A performance as the screen presents it, with the clock that its animations follow.
 import ./circle { seat_count }
+import ./losses
 import ./performance { Action, Performance, fits }
 import ./pour { Score }
 import ./rounds { Round }
-import ./songs { Help, Song, Speed, full_speed }
+import ./songs { Help, Song, Speed, bar_size, full_speed }
 
 // The quiet between the last beat and the first pour.
 const suspense = 900ms
@@ -27,7 +28,7 @@ pub type Game {
   pub shows_answer: Bool = false,
 }
   // While the game is paused, nothing moves a cup or changes the timing.
-  claim every method except [set_speed] {
+  claim every method except [set_speed, go_back, replay_bar_of] {
     if old @is_paused { @play.stands_as(old @play) }
   }
   // Practice never turns into a real round.
@@ -39,6 +40,15 @@ pub fn Game.new(take song: Song, take round: Round) -> Game {
 
 pub fn Game.new_practice(take song: Song, take round: Round, speed: Speed) -> Game {
   Game { play: Performance.new(round, song.beat_times(speed)), song, practice: Practice { speed } }
+}
+
+// Returns practice of this round, from the bar that lost it or else from the beginning.
+pub fn Game.practiced(self, speed: Speed) -> Game {
+  loss = losses.find(@play) else return Game.new_practice(@song, @play.round, speed)
+  var again = Game { song: @song, play: @play, practice: Practice { speed: @speed() } }
+  again.set_speed(speed)
+  again.replay_bar_of(loss.beat)
+  again
 }
 
 pub fn Game.is_practice(self) -> Bool { @practice is not none }
@@ -96,6 +106,20 @@ pub fn Game.set_speed(edit self, speed: Speed) {
 
   @play.retime(@song.beat_times(speed), @play.time * @speed() / speed)
   @practice = Practice { speed }
+}
+
+// In practice, replays the bar that holds the last beat played.
+pub fn Game.go_back(edit self) {
+  if @is_practice() and not @play.moves.is_empty() { @replay_bar_of(@play.moves.size - 1) }
+}
+
+fn Game.replay_bar_of(edit self, beat: Size) {
+  require beat < @play.moves.size
+
+  @play.go_back_to(beat - beat % bar_size)
+  @since_move = time_to_get_ready  // The move before this bar isn't acted out again.
+  @shows_answer = false
+  @resume()
 }
 
 // Returns the beat that's coming, or the last one when the song is over.

@@ -24,6 +24,7 @@ pub type Performance {
   pub readonly moves: List<Move> = [],
   pub readonly circle: Circle,
   pub readonly tally: Tally = Tally.new(),
+  pub readonly history: List<Tally> = [Tally.new()],  // at the start, and just after each beat
   pub readonly is_leading_in: Bool = true,
 }
   claim @moves.size <= @round.beats.size and @beat_times.size == @round.beats.size
@@ -32,8 +33,10 @@ pub type Performance {
   // However the keys were timed, every beat made its own move, and nothing else moved a cup.
   claim every at in 0..@moves.size { @round.beats[at].allows(@moves[at]) }
   claim @circle == played(@round.start, @moves)
-  // Nothing changes the round, takes back a move or judges a beat again.
-  claim every method except [retime] { @continues(old self) }
+  claim @history.size == @moves.size + 1 and @history[0] == Tally.new()
+  claim every count, tally in @history { tally.grades == @tally.grades[..count] }
+  // Nothing else changes the round, takes back a move or judges a beat again.
+  claim every method except [retime, go_back_to] { @continues(old self) }
 
 pub spec fn Performance.continues(self, earlier: Performance) -> Bool {
   count = earlier.moves.size
@@ -42,6 +45,7 @@ pub spec fn Performance.continues(self, earlier: Performance) -> Bool {
     and count <= @moves.size
     and @moves[..count] == earlier.moves
     and @tally.grades[..count] == earlier.tally.grades
+    and @history[..count + 1] == earlier.history
 }
 
 // Whether the cups, the moves, the grades, the strays and the streaks are as they were.
@@ -140,6 +144,18 @@ pub fn Performance.retime(edit self, take beat_times: List<Duration>, time: Dura
   (@beat_times, @time) = (beat_times, time)
 }
 
+// Undoes all but the first `count` beats, and any stray keys since the last of those.
+pub fn Performance.go_back_to(edit self, count: Size) {
+  require count <= @moves.size
+
+  claim (old self).continues(self) and @moves.size == count and @tally == old @history[count]
+
+  @circle = @circle.rewound(@moves[count..])
+  @moves.truncate(count)
+  @history.truncate(count + 1)
+  @tally = @history[count]
+}
+
 pub fn Performance.press(edit self, action: Action) {
   // A key plays one beat at most, and a choice is a flip or a swap just if that was the key.
   spec at = old @moves.size
@@ -206,6 +222,7 @@ fn Performance.play_beat(edit self, trick: Trick, grade: Grade) {
   @circle = @circle.after(move)
   @moves.push(move)
   @tally.add(grade)
+  @history.push(@tally)
   @is_leading_in = false
 }
 

@@ -1,4 +1,5 @@
 // Practice, as the player sees it.
+import ./circle { Trick }
 import ./helpers
 import ./sessions { Player }
 import ./songs
@@ -88,15 +89,18 @@ test "T or R in a pause or at the results starts a round that isn't lost from th
 
 test "each screen of a game lists its keys" {
   var real = Player.in_song(0), player = Player.in_practice(0)
-  expect key_help(player) == "Space clap   F flip   P pass   S swap hands   Enter pause   Q quit"
+  expect key_help(player)
+    == "Space clap   F flip   P pass   S swap hands   B back   Enter pause   Q quit"
   player.press("\r")
-  expect key_help(player) == "Enter resume   -/+ speed   R restart   T practice   M menu   Q quit"
+  expect key_help(player)
+    == "Enter resume   B back   -/+ speed   R restart   T practice   M menu   Q quit"
   player.press("\r")
   player.perform(32)
   player.wait(1s)
   expect key_help(player) == "Q quit"
   player.wait(5s)
-  expect key_help(player) == "Enter for real   R restart   T practice   A answer   M menu   Q quit"
+  expect key_help(player)
+    == "Enter for real   B back   R restart   T practice   A answer   M menu   Q quit"
   real.wait(1m)
   expect key_help(real)
     == "Enter new round   R retry   T practice   A show an answer   M menu   Q quit"
@@ -174,4 +178,110 @@ test "at any speed, a key is judged by the same windows, and is never within rea
 
   expect player.game().play.tally.grades == [:perfect, :good, :good, :early, :late, :missed]
   expect beat_ms(player, songs.all[song].beat_count() - 2) > 360
+}
+
+// Returns the part of the screen that has the table on it.
+fn table_shown(player: Player) -> List<Text> {
+  List.filled_by(16, row => player.reads(0, 2 + row, 48))
+}
+
+test "B goes back a bar at a time, and undoes its misses and stray keys" {
+  var player = Player.in_practice(0, seed: 3)
+  at_start = table_shown(player)
+  player.choose([:flip])
+  player.wait(400ms)
+  after_flip = table_shown(player)
+  player.miss()
+  player.miss()
+  player.press(" ")
+  for _ in 0..6 { player.hit(:plain) }
+  expect player.sees("bar 3/4") and player.sees("timing 82%")
+  if each(false, true) { player.press("\r") }
+
+  player.press(each("b", "B"))
+  expect player.sees("bar 2/4") and player.sees("timing 100%") and player.sees("streak 8")
+  expect table_shown(player) == after_flip and player.sees("get ready")
+  player.press("b")
+  expect player.sees("bar 1/4") and player.sees("streak 0") and table_shown(player) == at_start
+
+  player.wait(500ms)
+  before = player.game()
+  player.press("b")
+  expect player.game() == before
+  player.press("\rb")
+  expect player.sees("P A U S E D")
+}
+
+test "after B the next beat is two seconds away, and stray keys are free until then" {
+  var player = Player.in_practice(0, seed: 3)
+  player.perform(8)
+  player.press(" ")  // This comes after the choice, so it belongs to the bar that's undone.
+  player.perform(each(1, 8))
+  player.press("b")
+  play = player.game().play
+  expect play.moves.size == 8 and play.next_beat_time() == play.time + 2s
+  player.press(" f")
+  player.perform(1)
+  expect player.sees("timing 100%") and player.sees("streak 9")
+}
+
+test "B replays the last bar from before the pour or from the results, but not from the pour" {
+  var player = Player.in_practice(0, seed: 5)
+  player.choose([:flip, :plain, :plain, :plain])
+  if each(false, true) {
+    player.wait(1s)
+    player.press("b")
+    expect player.sees("Here comes the lemonade")
+    player.wait(5s)
+    expect player.sees("Lost in bar 4: you chose Pass, and only Swap kept a way home.")
+    player.press("a")
+  }
+
+  player.press("b")
+  expect player.sees("bar 4/4") and player.sees("streak 24")
+  player.choose([:swap])
+  player.wait(6s)
+  expect player.sees("Every cup came home!") and player.sees("1900")
+  expect not player.sees("way home")
+}
+
+test "B does nothing in a real round" {
+  var player = Player.in_song(1, seed: 5), other = Player.in_song(1, seed: 5)
+  for (wait, keys) in [(12s, ""), (0s, "\r"), (0s, "\r"), (1m, "")] {
+    player.wait(wait)
+    other.wait(wait)
+    player.press("{keys}b")
+    other.press("{keys}x")  // Any key brings the clock up to date.
+    expect player.game() == other.game()
+  }
+}
+
+test "T starts a lost round at the bar that lost it, and its win leaves the real score" {
+  var player = Player.in_song(4, seed: 3)
+  player.choose(List.filled(10, Trick.plain))
+  player.wait(6s)
+  real_score = player.reads(71, 14, 4)
+  player.press("t")
+  expect player.sees("bar 4/10") and player.sees("streak 24") and player.sees("87 bpm")
+  expect [13, 14, 15].map(row => player.reads(49, row, 4)) == ["Pass", "Flip", "Swap"]
+  player.choose([:swap, :swap, :swap, :plain, :swap, :flip, :plain])
+  player.wait(6s)
+  expect player.sees("Every cup came home!") and player.sees("1900")
+  player.press("m")
+  expect player.reads(51, 21, 11) == "☆ ☆ ☆  {real_score}"
+}
+
+test "T in a pause of a lost round is like going back to its bar, and R starts from the beginning" {
+  var player = Player.in_song(1, seed: 1), practiced = Player.in_practice(1, seed: 1)
+  player.choose([:plain, :plain, :plain, :plain])
+  player.press("\rt")
+  practiced.choose([:plain, :plain, :plain])
+  practiced.press("b")
+  expect player.sees("bar 3/5") and player.game() == practiced.game()
+
+  player.choose([:plain])
+  player.press(if player.sees("P A U S E D") { "t" } else { "\rt" })
+  expect player.game() == practiced.game()
+  player.press("\rr")
+  expect player.game() == Player.in_practice(1, seed: 1).game()
 }

@@ -77,8 +77,11 @@ fn press_key(edit state: App, key: Key, now: Duration) {
 }
 
 fn handle_key(edit state: App, key: Key) {
-  // In a pause, only retrying, practicing or leaving for the menu can disturb the game.
-  claim if old state.game is some(was) and was.is_paused and key is not :char('r' | 't' | 'm') {
+  // In a pause, only starting again, leaving or going back in practice can disturb the game.
+  claim if old state.game is some(was)
+      and was.is_paused
+      and key is not :char('r' | 't' | 'm')
+      and not (was.is_practice() and key is :char('b')) {
     state.game is some(now)
       and if was.is_practice() and key is :char('-' | '+' | '=') {
         now.play.is_retimed_from(was.play)
@@ -91,9 +94,10 @@ fn handle_key(edit state: App, key: Key) {
   is_waking = state.is_waking()
   edit current = state.game else return handle_menu_key(edit state, key)
   match current.phase() {
+    :paused | :results(_) if is_waking => {}  // The player hasn't seen this screen yet.
+    :song | :paused | :results(_) if key is :char('b') => current.go_back()
     :song if key is :escape | :enter => current.pause()
     :song => if action_for(key) is some(action) { current.press(action) }
-    :paused | :results(_) if is_waking => {}  // The player hasn't seen this screen yet.
     :paused if key is :escape | :enter => current.resume()
     :paused if key is :char('-') => state.change_speed(-speed_step)
     :paused if key is :char('+' | '=') => state.change_speed(speed_step)
@@ -178,24 +182,34 @@ fn draw_game(edit stage: Frame, state: App, current: Game) {
 
 // Returns the keys that work on the game's screen, besides Q, and what each does.
 fn keys_for(state: App, current: Game) -> List<(Str, Str)> {
-  again = [("R", if current.is_practice() { "restart" } else { "retry" }), ("T", "practice")]
-  match current.phase() {
-    :song => [
-      ("Space", "clap"),
-      ("F", "flip"),
-      ("P", "pass"),
-      ("S", "swap hands"),
-      ("Enter", "pause"),
+  hands = [("Space", "clap"), ("F", "flip"), ("P", "pass"), ("S", "swap hands")]
+  back = ("B", "back")
+  practice = ("T", "practice")
+  menu_key = ("M", "menu")
+  match (current.phase(), current.is_practice()) {
+    (:song, false) => hands + [("Enter", "pause")]
+    (:song, true) => hands + [back, ("Enter", "pause")]
+    (:paused, false) => [("Enter", "resume"), ("R", "retry"), practice, menu_key]
+    (:paused, true) => [
+      ("Enter", "resume"),
+      back,
+      ("-/+", "speed"),
+      ("R", "restart"),
+      practice,
+      menu_key,
     ]
-    :paused if current.is_practice() =>
-      [("Enter", "resume"), ("-/+", "speed")] + again + [("M", "menu")]
-    :paused => [("Enter", "resume")] + again + [("M", "menu")]
-    :pouring(_) => []
-    :results(_) if current.is_practice() =>
-      [("Enter", "for real")] + again + [("A", "answer"), ("M", "menu")]
-    :results(score) => {
+    (:pouring(_), _) => []
+    (:results(score), false) => {
       onward = if state.earns_next_song(score) { "next song" } else { "new round" }
-      [("Enter", onward)] + again + [("A", "show an answer"), ("M", "menu")]
+      [("Enter", onward), ("R", "retry"), practice, ("A", "show an answer"), menu_key]
     }
+    (:results(_), true) => [
+      ("Enter", "for real"),
+      back,
+      ("R", "restart"),
+      practice,
+      ("A", "answer"),
+      menu_key,
+    ]
   }
 }

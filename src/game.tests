@@ -1,0 +1,49 @@
+import ./circle { Trick }
+import ./helpers
+import ./songs
+
+// One beat: its key comes `offset` after it, if at all, and may be followed by a stray key.
+data Attempt { offset: Offset?, trick: Trick, strays: Bool }
+type Offset = Int where -180 <= it <= 180
+type Repeats = Int where 1 <= it <= 12
+type Step = play(Attempt, Repeats) | back | pause_and_set(Speed)
+
+fn Game.attempt(edit self, attempt: Attempt) {
+  if @is_paused { @resume() }
+  beat = @play.beats_left()[0]
+  @advance(@play.beat_times[@play.moves.size] + 1ms * (attempt.offset else 181) - @play.time)
+  if attempt.offset is not none { @press(helpers.action_for(beat, beat.move(attempt.trick))) }
+  if attempt.strays and not @is_paused { @press(:clap) }
+}
+
+test "practice ends up as a real try would that played only the beats that weren't undone" (
+  seed: Int,
+  steps: List<Step>,
+) {
+  song = songs.all[1]
+  round = helpers.new_performance(1, seed).round
+  var practice = Game.new_practice(song, round, 70), kept = List<Attempt>()
+  for step in steps {
+    match step {
+      :play(attempt, repeats) => for _ in 0..min(repeats, song.beat_count() - kept.size) {
+        practice.attempt(attempt)
+        kept.push(Attempt { ..attempt, strays: attempt.strays and not practice.is_paused })
+      }
+      :back => {
+        practice.go_back()
+        _ = kept.pop()
+        while kept.size % 8 != 0 { _ = kept.pop() }
+        if edit kept.last() is some(choice) { choice.strays = false }
+      }
+      :pause_and_set(speed) => {
+        practice.pause()
+        if practice.is_paused { practice.set_speed(speed) }
+      }
+    }
+
+    var real = Game.new(song, round)
+    for attempt in kept { real.attempt(attempt) }
+    expect practice.play.moves == real.play.moves and practice.play.circle == real.play.circle
+    expect practice.play.tally == real.play.tally
+  }
+}
