@@ -59,6 +59,8 @@ pub fn App.earns_next_song(self, score: Score) -> Bool {
   score.is_win and @selected + 1 < songs.all.size
 }
 
+pub fn App.is_paused(self) -> Bool { @game is some(current) and current.is_paused }
+
 pub fn App.pause(edit self) {
   if edit @game is some(current) { current.pause() }
 }

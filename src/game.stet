@@ -1,6 +1,6 @@
 // A performance as the screen presents it, with the clock that its animations follow.
 import ./circle { seat_count }
-import ./losses
+import ./losses { Loss }
 import ./performance { Action, Performance, fits }
 import ./pour { Score }
 import ./rounds { Round }
@@ -17,7 +17,14 @@ pub type Phase =
   | pouring(Int)  // at this seat
   | results(Score)
 
-pub data Practice { speed: Speed }
+pub data Practice { speed: Speed, loss: Loss? = none }
+
+// Catches up with the beats from `first` on, and returns the loss if one of them brought it.
+fn Practice.notice_loss(edit self, play: Performance, first: Size) -> Loss? {
+  if @loss is not none or not play.round.beats[first..play.moves.size].has(:choice) { return none }
+  @loss = losses.find(play)
+  @loss
+}
 
 pub type Game {
   pub readonly song: Song,
@@ -28,7 +35,7 @@ pub type Game {
   pub shows_answer: Bool = false,
 }
   // While the game is paused, nothing moves a cup or changes the timing.
-  claim every method except [set_speed, go_back, replay_bar_of] {
+  claim every pub method except [set_speed, go_back] {
     if old @is_paused { @play.stands_as(old @play) }
   }
   // Practice never turns into a real round.
@@ -45,7 +52,7 @@ pub fn Game.new_practice(take song: Song, take round: Round, speed: Speed) -> Ga
 // Returns practice of this round, from the bar that lost it or else from the beginning.
 pub fn Game.practiced(self, speed: Speed) -> Game {
   loss = losses.find(@play) else return Game.new_practice(@song, @play.round, speed)
-  var again = Game { song: @song, play: @play, practice: Practice { speed: @speed() } }
+  var again = Game { song: @song, play: @play, practice: Practice { speed: @speed(), loss } }
   again.set_speed(speed)
   again.replay_bar_of(loss.beat)
   again
@@ -53,6 +60,9 @@ pub fn Game.practiced(self, speed: Speed) -> Game {
 
 pub fn Game.is_practice(self) -> Bool { @practice is not none }
 pub fn Game.speed(self) -> Speed { @practice?.speed else full_speed }
+
+// Returns the loss that the player has been warned of. A real round gives no warning.
+pub fn Game.warning(self) -> Loss? { (try @practice).loss }
 
 // Practice shows where each choice leads, in every song.
 pub fn Game.help(self) -> Help {
@@ -68,6 +78,9 @@ pub fn Game.advance(edit self, elapsed: Duration) {
   played = @play.moves.size
   @play.advance(elapsed)
   @since_move = if @play.moves.size > played { 0s } else { @since_move + elapsed }
+  if edit @practice is some(practice) and practice.notice_loss(@play, played) is some(loss) {
+    @stop_at(loss)
+  }
 }
 
 pub fn Game.press(edit self, action: Action) {
@@ -82,6 +95,15 @@ pub fn Game.press(edit self, action: Action) {
   played = @play.moves.size
   @play.press(action)
   if @play.moves.size > played { @since_move = 0s }
+  if edit @practice is some(practice) and practice.notice_loss(@play, played) is some(loss) {
+    @stop_at(loss)
+  }
+}
+
+// One long frame can miss the beats after a choice too, and those are given back.
+fn Game.stop_at(edit self, loss: Loss) {
+  @play.go_back_to(loss.beat + 1)
+  @pause()
 }
 
 pub fn Game.pause(edit self) {
@@ -105,7 +127,7 @@ pub fn Game.set_speed(edit self, speed: Speed) {
   claim @play.is_retimed_from(old @play)
 
   @play.retime(@song.beat_times(speed), @play.time * @speed() / speed)
-  @practice = Practice { speed }
+  @practice = Practice { speed, loss: @warning() }
 }
 
 // In practice, replays the bar that holds the last beat played.
@@ -117,6 +139,7 @@ fn Game.replay_bar_of(edit self, beat: Size) {
   require beat < @play.moves.size
 
   @play.go_back_to(beat - beat % bar_size)
+  if edit @practice is some(practice) { practice.loss = losses.find(@play) }
   @since_move = time_to_get_ready  // The move before this bar isn't acted out again.
   @shows_answer = false
   @resume()

@@ -85,5 +85,6 @@ pub fn draw_figures(edit frame: Frame, current: Game) {
   frame.put(68, 0, "streak {tally.streak}", ink(paint.white))
   if current.practice is some(practice) {
     frame.put(1, 1, " PRACTICE at {practice.speed}% speed ", badge(paint.good))
+    if practice.loss is not none { frame.put(50, 1, " There's no way home ", badge(paint.bad)) }
   }
 }

@@ -1,6 +1,7 @@
 // Practice, as the player sees it.
 import ./circle { Trick }
 import ./helpers
+import ./model
 import ./sessions { Player }
 import ./songs
 
@@ -228,6 +229,7 @@ test "after B the next beat is two seconds away, and stray keys are free until t
 test "B replays the last bar from before the pour or from the results, but not from the pour" {
   var player = Player.in_practice(0, seed: 5)
   player.choose([:flip, :plain, :plain, :plain])
+  expect player.sees("no way home") and not player.sees("P A U S E D")
   if each(false, true) {
     player.wait(1s)
     player.press("b")
@@ -280,8 +282,85 @@ test "T in a pause of a lost round is like going back to its bar, and R starts f
   expect player.sees("bar 3/5") and player.game() == practiced.game()
 
   player.choose([:plain])
-  player.press(if player.sees("P A U S E D") { "t" } else { "\rt" })
+  player.press("t")
   expect player.game() == practiced.game()
   player.press("\rr")
   expect player.game() == Player.in_practice(1, seed: 1).game()
+}
+
+test "leaving the dealt answer isn't a loss while another way remains" {
+  var player = Player.in_practice(1, seed: 1)
+  round = player.game().play.round
+  expect round.choices_in(round.winning_moves) == [:flip, :flip, :swap, :plain, :plain]
+  player.choose([:plain, :plain])
+  expect not player.sees("P A U S E D") and not player.sees("way home")
+  player.choose([:plain])
+  expect player.sees("P A U S E D")
+  expect player.sees("Lost in bar 3: you chose Pass, and only Swap kept a way home.")
+  player.press("b")
+  player.choose([:swap, :flip, :flip])
+  player.wait(6s)
+  expect player.sees("Every cup came home!") and player.sees("1900") and player.sees("40 of 40")
+}
+
+test "the warning pauses once, and the screen repeats it until that choice is undone" {
+  var player = Player.in_practice(0, seed: 3)
+  player.choose([:swap])
+  expect player.sees("P A U S E D")
+  expect player.sees("Lost in bar 1: you chose Swap, and only Flip kept a way home.")
+  player.press("-\r")
+  player.choose([:plain])
+  expect not player.sees("P A U S E D") and player.sees("There's no way home")
+  player.press("b")
+  expect player.sees("bar 2/4") and player.sees("There's no way home")
+  player.press("b")
+  expect player.sees("bar 1/4") and not player.sees("way home")
+
+  // Losing it again is a new loss.
+  player.perform(7)
+  player.miss()
+  expect player.sees("P A U S E D")
+  expect player.sees("Lost in bar 1: you missed the choice, and only Flip kept a way home.")
+}
+
+test "practice warns just when the model says that the round is lost, for every way to choose" {
+  chosen = [each(Trick.all), each(Trick.all), each(Trick.all), each(Trick.all)]
+  var player = Player.in_practice(0, seed: 5)
+  loss = model.loss(model.ways_home(player.game().play.round), chosen)
+  for at in 0..32 {
+    player.hit(chosen[at / 8])
+    expect player.sees("no way home") == (loss is some((bar, _)) and at >= 8 * bar + 7)
+    is_warned = loss is some((bar, _)) and at == 8 * bar + 7 and at < 31
+    expect player.sees("P A U S E D") == is_warned and player.sees("Lost in bar") == is_warned
+    if is_warned { player.press("\r") }
+  }
+}
+
+test "a long frame that misses a losing choice stops there, so that B replays its bar" {
+  var player = Player.in_practice(4, seed: 3)
+  player.press("\r+++\r")
+  player.choose([:plain, :plain, :plain])
+  player.perform(7)
+  player.wait_for_beat(100ms)
+  player.session.advance(1s)
+  player.look()
+  expect player.sees("Lost in bar 4: you missed the choice") and player.game().play.moves.size == 32
+  player.press("b")
+  expect player.sees("bar 4/10") and not player.sees("way home")
+}
+
+test "a key that's too late for a losing choice can't dismiss the warning unseen" {
+  key = each("\r", "\x1b", "r", "t", "m", "-", "f", "b", "q")
+  var player = Player.in_practice(0, seed: 3)
+  player.perform(7)
+  player.wait_for_beat(175ms)
+  player.session.advance(10ms)
+  player.press(key)
+  match key {
+    "b" => { expect player.sees("bar 1/4") and player.sees("get ready") }
+    "q" => { expect player.session.has_quit() }
+    else => {
+      expect player.sees("Lost in bar 1: you missed the choice") and player.sees("70% speed")
+    }
+  }
 }

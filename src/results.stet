@@ -50,7 +50,7 @@ pub fn draw(edit frame: Frame, current: Game) {
   if losses.find(play) is some(loss) { frame.put(1, 21, explain(loss), bold(paint.bad)) }
 }
 
-fn explain(loss: Loss) -> Text {
+pub fn explain(loss: Loss) -> Text {
   mistake = match loss.chosen {
     some(trick) => "chose {panels.choice_name(trick)}"
     none => "missed the choice"

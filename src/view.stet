@@ -72,8 +72,13 @@ fn press_key(edit state: App, key: Key, now: Duration) {
     state.game is some(current) and current.is_paused and current.play.stands_as(was.play)
   }
 
+  was_paused = state.is_paused()
   state.advance_to(now)
-  handle_key(edit state, if key is :char(letter) { :char(letter.lower_ascii()) } else { key })
+  lowered: Key = if key is :char(letter) { :char(letter.lower_ascii()) } else { key }
+
+  // If catching up has paused the song, the key was meant for the song, and can't end that pause.
+  if state.is_paused() and not was_paused and lowered is not :char('b' | 'q') { return }
+  handle_key(edit state, lowered)
 }
 
 fn handle_key(edit state: App, key: Key) {
@@ -166,6 +171,15 @@ fn draw_game(edit stage: Frame, state: App, current: Game) {
     }
     :paused => {
       paint.centered(edit stage, paint.columns / 2, 11, "  P A U S E D  ", paint.badge(paint.lemon))
+      if current.warning() is some(loss) {
+        paint.centered(
+          edit stage,
+          paint.columns / 2,
+          13,
+          results.explain(loss),
+          paint.bold(paint.bad),
+        )
+      }
     }
     :pouring(seat) => {
       scene.draw_pour(edit stage, current.play.circle, seat)

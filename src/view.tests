@@ -200,7 +200,7 @@ test "no kind of pause costs a beat or the round" {
 
 test "no keys at any times get the game stuck" (steps: List<(u8, u8)>) {
   set_time_limit(120s)
-  keys = [" ", "f", "p", "s", "\r", "\x1b", "r", "m", "a", "\x1b[A", "é"]
+  keys = [" ", "f", "p", "s", "\r", "\x1b", "r", "m", "a", "t", "b", "-", "+", "\x1b[A", "é"]
   var player = Player.in_song(0)
   for (key, delay) in steps {
     player.wait(10ms * delay)
@@ -248,8 +248,8 @@ type ImpatientKeys = List<u8> where it.size <= 8
 test "keys typed while the program is held up leave the song paused, until the player resumes it" (
   typed: ImpatientKeys,
 ) {
-  keys = ["\r", "\x1b", "r", "m", " ", "f", "s"]
-  var player = Player.in_song(0)
+  keys = ["\r", "\x1b", "r", "m", " ", "f", "s", "t", "b", "-"]
+  var player = if each(false, true) { Player.in_practice(0) } else { Player.in_song(0) }
   player.perform(1)
   before = player.game().play
   player.session.advance(2s)
