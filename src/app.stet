@@ -40,6 +40,8 @@ pub fn App.retry(edit self) {
 }
 
 pub fn App.play_for_real(edit self) {
+  claim if @game is some(current) { current.play.moves.is_empty() }
+
   if @game is some(last) { @game = Game.new(last.song, last.play.round) }
 }
 
@@ -84,8 +86,20 @@ pub fn App.advance_to(edit self, now: Duration) {
       and was.play.can_wait(elapsed) {
     @game is some(current)
       and not current.is_paused
+      and current.practice == was.practice
       and current.play.stands_as(was.play)
       and current.play.time == was.play.time + elapsed
+  }
+
+  claim if old @game is some(was)
+      and not was.is_paused
+      and not was.play.is_over()
+      and elapsed > 1s {
+    @is_paused() and @is_waking()
+  }
+
+  claim if old @game is some(was) {
+    @game is some(current) and current.is_practice() == was.is_practice()
   }
 
   // Only a real round sets or changes a best score.

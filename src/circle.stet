@@ -99,6 +99,9 @@ pub fn Circle.after(self, move: Move) -> Circle {
 // Returns the circle that `move` turns into this one.
 pub fn Circle.before(self, move: Move) -> Circle {
   claim result.after(move) == self
+  claim every earlier: Circle {
+    if earlier.after(move) == self { result == earlier }
+  }
 
   Circle { cups: cups_by_seat(from => @cups[move.destination(from)].flipped(move.flips(from))) }
 }
@@ -106,6 +109,9 @@ pub fn Circle.before(self, move: Move) -> Circle {
 // Returns the circle that `moves` turn into this one, by undoing them from the last to the first.
 pub fn Circle.rewound(self, moves: [Move]) -> Circle {
   claim played(result, moves) == self
+  claim every earlier: Circle {
+    if played(earlier, moves) == self { result == earlier }
+  }
 
   last = moves.last() else return self
   @before(last).rewound(moves[..moves.size - 1])
@@ -114,6 +120,14 @@ pub fn Circle.rewound(self, moves: [Move]) -> Circle {
 pub spec fn played(start: Circle, moves: [Move]) -> Circle {
   last = moves.last() else return start
   played(start, moves[..moves.size - 1]).after(last)
+}
+
+pub proof fn played_in_two_parts(start: Circle, moves: [Move], split: Size) {
+  require split <= moves.size
+
+  claim played(start, moves) == played(played(start, moves[..split]), moves[split..])
+
+  if split < moves.size { played_in_two_parts(start, moves[..moves.size - 1], split) }
 }
 
 // Where one cup is, and how often it has been flipped on its way there.

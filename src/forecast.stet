@@ -1,7 +1,7 @@
 // Looks ahead to the pour. Nobody can follow six cups through a whole song, so the screen shows a
 // forecast, and the game only deals rounds that can be won by reading it.
 import random { Rng }
-import ./circle { Circle, Move, Trick, played, player, seats }
+import ./circle { Circle, Move, Trick, played, played_in_two_parts, player, seats }
 import ./performance { Performance }
 import ./rounds { Beat, Round }
 import ./songs { Song }
@@ -114,12 +114,4 @@ pub proof fn forecast_comes_true(now: Performance, ended: Performance, next: Siz
   prove if only_passes {
     planned(now.beats_left(), ended.moves[next].trick) == ended.moves[done..]
   }
-}
-
-proof fn played_in_two_parts(start: Circle, moves: [Move], split: Size) {
-  require split <= moves.size
-
-  claim played(start, moves) == played(played(start, moves[..split]), moves[split..])
-
-  if split < moves.size { played_in_two_parts(start, moves[..moves.size - 1], split) }
 }

@@ -38,23 +38,33 @@ pub type Game {
   claim every pub method except [set_speed, go_back] {
     if old @is_paused { @play.stands_as(old @play) }
   }
+  // Practice always knows whether, and where, the round has been lost.
+  claim if @practice is some(practice) { losses.describes(practice.loss, @play) }
   // Practice never turns into a real round.
   claim every method { (@practice is none) == (old @practice is none) }
 
 pub fn Game.new(take song: Song, take round: Round) -> Game {
+  claim not result.is_practice() and result.play.moves.is_empty()
+
   Game { play: Performance.new(round, song.beat_times()), song }
 }
 
 pub fn Game.new_practice(take song: Song, take round: Round, speed: Speed) -> Game {
+  proof losses.starts_open(round)
   Game { play: Performance.new(round, song.beat_times(speed)), song, practice: Practice { speed } }
 }
 
 // Returns practice of this round, from the bar that lost it or else from the beginning.
 pub fn Game.practiced(self, speed: Speed) -> Game {
+  claim result.is_practice() and result.speed() == speed and not result.is_paused
+  claim result.warning() is none
+  claim result.play.is_back_at(@play, (losses.find(@play)?.beat else 0) / 8 * 8)
+
   loss = losses.find(@play) else return Game.new_practice(@song, @play.round, speed)
   var again = Game { song: @song, play: @play, practice: Practice { speed: @speed(), loss } }
   again.set_speed(speed)
   again.replay_bar_of(loss.beat)
+  proof losses.is_open_before(loss, @play, again.play.moves.size)
   again
 }
 
@@ -69,23 +79,38 @@ pub fn Game.help(self) -> Help {
   if @is_practice() and @song.help is :forecast { :previews } else { @song.help }
 }
 
+// Whether the song has stopped just if practice has a new loss to tell of, and at that very choice.
+pub spec fn Game.warns_in_time(self, earlier: Game) -> Bool {
+  if earlier.warning() is none and @warning() is some(loss) {
+    @play.moves.size == loss.beat + 1 and @is_paused == not @play.is_over()
+  } else {
+    @is_paused == earlier.is_paused
+  }
+}
+
 pub fn Game.advance(edit self, elapsed: Duration) {
-  claim if not @is_paused and (old @play).can_wait(elapsed) {
+  claim @warns_in_time(old self)
+  claim if not old @is_paused and (old @play).can_wait(elapsed) {
     @play.stands_as(old @play) and @play.time == old @play.time + elapsed
   }
 
   if @is_paused { return }
   played = @play.moves.size
+  spec earlier = @play
   @play.advance(elapsed)
+  proof if @practice is some(practice) { losses.stays_true(practice.loss, earlier, @play) }
   @since_move = if @play.moves.size > played { 0s } else { @since_move + elapsed }
   if edit @practice is some(practice) and practice.notice_loss(@play, played) is some(loss) {
+    proof losses.comes_after(loss, earlier, @play)
     @stop_at(loss)
   }
 }
 
 pub fn Game.press(edit self, action: Action) {
+  claim @warns_in_time(old self)
+
   spec was = old @play
-  claim if not @is_paused
+  claim if not old @is_paused
       and was.is_on_beat_after(0s)
       and fits(action, was.round.beats[was.moves.size]) {
     @play.has_hit(was, action) and @play.time == was.time
@@ -93,15 +118,25 @@ pub fn Game.press(edit self, action: Action) {
 
   if @is_paused { return }
   played = @play.moves.size
+  spec earlier = @play
   @play.press(action)
+  proof if @practice is some(practice) { losses.stays_true(practice.loss, earlier, @play) }
   if @play.moves.size > played { @since_move = 0s }
   if edit @practice is some(practice) and practice.notice_loss(@play, played) is some(loss) {
+    proof losses.comes_after(loss, earlier, @play)
     @stop_at(loss)
   }
 }
 
 // One long frame can miss the beats after a choice too, and those are given back.
 fn Game.stop_at(edit self, loss: Loss) {
+  require @warning() == loss
+
+  spec was = old @play
+  claim @play.is_back_at(was, loss.beat + 1) and @play.beat_times == was.beat_times
+  claim if was.moves.size == loss.beat + 1 and was.is_just_after_beat() { @play == was }
+  claim @practice == old @practice and @is_paused == not @play.is_over()
+
   @play.go_back_to(loss.beat + 1)
   @pause()
 }
@@ -132,11 +167,26 @@ pub fn Game.set_speed(edit self, speed: Speed) {
 
 // In practice, replays the bar that holds the last beat played.
 pub fn Game.go_back(edit self) {
+  spec count = old @play.moves.size
+  claim if old @practice is none or count == 0 {
+    self == old self
+  } else {
+    @play.is_back_at(old @play, (count - 1) / 8 * 8)
+      and not @is_paused
+      and @play.is_leading_in
+      and @play.time <= @play.beat_times[@play.moves.size] - 2s
+  }
+
   if @is_practice() and not @play.moves.is_empty() { @replay_bar_of(@play.moves.size - 1) }
 }
 
 fn Game.replay_bar_of(edit self, beat: Size) {
   require beat < @play.moves.size
+
+  claim @play.is_back_at(old @play, beat / 8 * 8) and @speed() == (old self).speed()
+  claim not @is_paused
+    and @play.is_leading_in
+    and @play.time <= @play.beat_times[@play.moves.size] - 2s
 
   @play.go_back_to(beat - beat % bar_size)
   if edit @practice is some(practice) { practice.loss = losses.find(@play) }

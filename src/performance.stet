@@ -1,5 +1,5 @@
 // One try at a round: the song's clock, the player's keys, and the cups as they move.
-import ./circle { Circle, Move, Trick, played }
+import ./circle { Circle, Move, Trick, played, played_in_two_parts }
 import ./rounds { Beat, Round }
 import ./timing { Grade, Tally }
 
@@ -39,9 +39,13 @@ pub type Performance {
   claim every method except [retime, go_back_to] { @continues(old self) }
 
 pub spec fn Performance.continues(self, earlier: Performance) -> Bool {
+  @beat_times == earlier.beat_times and @began_as(earlier)
+}
+
+// Whether this try's first beats were played just as `earlier`'s were, at any speed.
+pub spec fn Performance.began_as(self, earlier: Performance) -> Bool {
   count = earlier.moves.size
   @round == earlier.round
-    and @beat_times == earlier.beat_times
     and count <= @moves.size
     and @moves[..count] == earlier.moves
     and @tally.grades[..count] == earlier.tally.grades
@@ -54,6 +58,15 @@ pub spec fn Performance.stands_as(self, earlier: Performance) -> Bool {
     and @moves == earlier.moves
     and @circle == earlier.circle
     and @tally == earlier.tally
+}
+
+// Whether no stray key has counted since the last beat, so that the history ends with the tally.
+pub spec fn Performance.is_just_after_beat(self) -> Bool { @history[@moves.size] == @tally }
+
+// Whether the cups, the grades, the strays and the streaks are as they were just after the first
+// `count` beats of `later`.
+pub spec fn Performance.is_back_at(self, later: Performance, count: Int) -> Bool {
+  later.began_as(self) and @moves.size == count and @is_just_after_beat()
 }
 
 // Whether nothing has changed but the clock and when the beats fall.
@@ -118,6 +131,7 @@ pub fn Performance.advance(edit self, elapsed: Duration) {
 
   claim @is_over() or @time - @beat_times[@moves.size] <= 180ms
   claim @tally.strays == old @tally.strays
+  claim if @moves.size > old @moves.size { @is_just_after_beat() }
 
   @time += elapsed
   while @next_beat_time() is some(due) and @time - due > timing.window {
@@ -148,8 +162,12 @@ pub fn Performance.retime(edit self, take beat_times: List<Duration>, time: Dura
 pub fn Performance.go_back_to(edit self, count: Size) {
   require count <= @moves.size
 
-  claim (old self).continues(self) and @moves.size == count and @tally == old @history[count]
+  claim @is_back_at(old self, count)
+  claim @beat_times == old @beat_times
+    and @time == old @time
+    and @is_leading_in == old @is_leading_in
 
+  proof played_in_two_parts(@round.start, @moves, count)
   @circle = @circle.rewound(@moves[count..])
   @moves.truncate(count)
   @history.truncate(count + 1)
@@ -182,6 +200,7 @@ pub fn Performance.press(edit self, action: Action) {
   }
 
   claim @time == was.time
+  claim if @moves.size > at { @is_just_after_beat() }
 
   // Any other key moves no cup, judges no beat and never improves the timing or the streaks. It
   // counts as a stray, except in a lead-in or after the last beat.
@@ -237,4 +256,14 @@ pub proof fn only_choices_matter(first: Performance, second: Performance) {
   claim first.circle == second.circle
 
   prove first.moves == second.moves
+}
+
+// Take a try just after any beat, and let it go on in any way. Going back restores all of it but
+// the clock, so the rest of the song is played as if those beats never had been.
+pub proof fn going_back_leaves_no_trace(then: Performance, later: Performance, back: Performance) {
+  require then.is_just_after_beat() and later.began_as(then)
+  require back.is_back_at(later, then.moves.size)
+
+  claim back.round == then.round and back.moves == then.moves and back.circle == then.circle
+  claim back.tally == then.tally and back.history == then.history
 }

@@ -59,7 +59,8 @@ fn press_key(edit state: App, key: Key, now: Duration) {
       and action_for(key) is some(action)
       and fits(action, was.play.round.beats[was.play.moves.size]) {
     state.game is some(current)
-      and not current.is_paused
+      and current.warns_in_time(was)
+      and current.is_practice() == was.is_practice()
       and current.play.has_hit(was.play, action)
       and current.play.time == was.play.time + elapsed
   }
@@ -72,6 +73,11 @@ fn press_key(edit state: App, key: Key, now: Duration) {
     state.game is some(current) and current.is_paused and current.play.stands_as(was.play)
   }
 
+  // No key in practice sets or changes a best score, or carries a beat over into a real round.
+  claim if old state.game is some(was) and was.is_practice() {
+    identical(state.best_by_song, old state.best_by_song) and is_practice_or_unplayed(state.game)
+  }
+
   was_paused = state.is_paused()
   state.advance_to(now)
   lowered: Key = if key is :char(letter) { :char(letter.lower_ascii()) } else { key }
@@ -79,6 +85,11 @@ fn press_key(edit state: App, key: Key, now: Duration) {
   // If catching up has paused the song, the key was meant for the song, and can't end that pause.
   if state.is_paused() and not was_paused and lowered is not :char('b' | 'q') { return }
   handle_key(edit state, lowered)
+}
+
+spec fn is_practice_or_unplayed(game: Game?) -> Bool {
+  current = game else return true
+  current.is_practice() or current.play.moves.is_empty()
 }
 
 fn handle_key(edit state: App, key: Key) {
@@ -93,6 +104,21 @@ fn handle_key(edit state: App, key: Key) {
       } else {
         now.play.stands_as(was.play)
       }
+  }
+
+  claim state.clock == old state.clock and identical(state.best_by_song, old state.best_by_song)
+  claim if (old state).is_paused() and (old state).is_waking() { state.game == old state.game }
+  claim if old state.game is some(was) and was.is_practice() { is_practice_or_unplayed(state.game) }
+  claim if old state.game is some(was)
+      and not was.is_paused
+      and was.play.is_on_beat_after(0s)
+      and action_for(key) is some(action)
+      and fits(action, was.play.round.beats[was.play.moves.size]) {
+    state.game is some(now)
+      and now.warns_in_time(was)
+      and now.is_practice() == was.is_practice()
+      and now.play.has_hit(was.play, action)
+      and now.play.time == was.play.time
   }
 
   if key is :char('q') { return ui.quit() }

@@ -36,6 +36,7 @@ spec fn is_winning(
   current = state.game else return false
   play = current.play
   not current.is_paused
+    and not current.is_practice()
     and play.round == round
     and play.beat_times == times
     and 0s <= start <= century
