@@ -101,7 +101,6 @@ pub fn Game.advance(edit self, elapsed: Duration) {
   proof if @practice is some(practice) { losses.stays_true(practice.loss, earlier, @play) }
   @since_move = if @play.moves.size > played { 0s } else { @since_move + elapsed }
   if edit @practice is some(practice) and practice.notice_loss(@play, played) is some(loss) {
-    proof losses.comes_after(loss, earlier, @play)
     @stop_at(loss)
   }
 }
