@@ -17,6 +17,7 @@ Beats slide along a lane. Press each one's key as it reaches the mark. There's n
 | F or ↑ | flip your cup |
 | S or ← | swap hands, trading your cup for the one on your left |
 | Enter or Esc | pause, and from there retry or go to the menu |
+| T | practice, from the menu, a pause or the results |
 | Q | quit |
 
 Each bar ends in a handoff where you choose: just pass, or flip or swap first. Meanwhile your
@@ -30,6 +31,21 @@ sends a cup to its owner. If not, flip if your cup would end upside down. Otherw
 There are five songs. The first points to the right choice, the next two show where each choice
 leads, and the last two leave that to you. Timing earns up to 1,000 points. Each dry lap earns 150,
 or 75 under someone else's cup. A win gets one star, two at 70% timing, and three at 90%.
+The results of a lost round name the bar that lost it, and the choices that would have kept a way
+home.
+
+## Practice
+T in the menu practices a new round. T in a pause or at the results practices that same round, from
+the bar that lost it, or else from the beginning. Practice runs at 70% of the tempo, shows where all
+three choices lead, and pauses as soon as a choice loses the round. It never sets a best score.
+
+| Key | In practice |
+|-|-|
+| B | go back to the start of the last bar played, and again for each bar before it |
+| - | slow down by 10 points in a pause, as far as 50% |
+| + or = | speed up by 10 points in a pause, as far as 100% |
+| R | restart from the beginning, in a pause or at the results |
+| Enter | at the results, play the same round for real |
 
 ## What's proved
 The proofs are about the game's state, and stop where it's drawn. They don't rule out a panic.
@@ -43,7 +59,7 @@ The proofs are about the game's state, and stop where it's drawn. They don't rul
 
 **Winning**
 - Every round can be won with Space, F, P and S, wherever each key falls within 180 ms of its beat,
-  and however the frames fall, up to a second apart. This is for a song played without a pause, and
+  and however the frames fall, up to a second apart. This is for a real round with no pause, and
   starts where the view has been handed each key and its time.
 - A finished round is a win just if its moves bring every cup home upright, whichever choices
   were made.
@@ -55,11 +71,12 @@ from the view to those rules is only tested.
 - An action plays the next beat just if it's within 180 ms of it, except that a clap always leaves
   a choice open. The right action is perfect within 60 ms, good within 120 ms, and otherwise early
   or late. A beat is missed when its window has closed, and no sooner.
-- No two beats' windows meet. Each beat that's played is judged once, and its grade never changes.
+- No two beats' windows meet, at any speed. Each beat that's played is judged once, and its grade
+  never changes, unless practice undoes that beat.
 - An action between beats moves no cup, judges no beat and never raises the timing or a streak.
 - Pausing and resuming leave the cups, the grades and the streaks alone. So do waiting in a pause,
-  any key there but retry and menu, and being held up for over a second. The next beat comes at
-  least two seconds after a pause ends.
+  changing the speed, any other key there but R, T, M and practice's B, and being held up for over
+  a second. The next beat comes at least two seconds after a pause ends.
 - If the first thing after a hold-up of over a second is a key, it leaves the song paused.
 
 **The forecast**
@@ -67,6 +84,21 @@ from the view to those rules is only tested.
   really end if you make that choice next and then only pass. The cups that it expects at that
   choice are the ones that arrive.
 - If passing from here on would win, the first song's advice is never to flip or swap.
+
+**Losing and practice**
+- A round is called lost just when no choices can still win it. The beat that's named is the first
+  choice after which that was so. What's given as chosen or missed there is right, and the choices
+  offered are all those that kept a way home.
+- Practice knows of a loss from the choice that brings it until that choice is undone. Whether the
+  choice is made or missed, the song pauses with no later beat played, unless it was the last. No
+  other beat pauses a song, and none does in a real round.
+- Going back reaches the start of the bar that holds the last beat played, with the cups, grades,
+  stray keys and streaks as they were just after the beat before it. The next beat is at least two
+  seconds away. It does nothing in a real round, or with no beat played.
+- Practice of a lost round starts at the bar that lost it, restored in the same way, and practice of
+  any other starts from the beginning.
+- No key or frame in practice sets or changes a best score, and a real round that's started from
+  practice has no beat played.
 
 **The score**
 - A lap is wet just if the cup before it is upside down.
@@ -84,6 +116,10 @@ round has as many beats as its song.
   for losing choices as well as winning ones.
 - That the terminal's keys, clock and size reach the game, the arrows and capitals, the keys that
   pause, retry and work the menu, and winning after a pause.
+- That T, B, R, Enter and the speed keys do their jobs in practice, on just the screens that they
+  should, and that a key can't dismiss a warning that hasn't been drawn.
+- The speed's steps, its effect on the tempo, and that it's remembered.
+- The words of the warning and of a lost round's results, and the number of the bar that they name.
 - That Ctrl-Z pauses, and that all the keys that pile up in a hold-up are dropped.
 - That the winning choices still win when the other keys are in order, but up to half a second off.
 - How grades and stray keys average into the timing, how a streak grows, the exact tempos and the
