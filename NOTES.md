@@ -1,7 +1,10 @@
 # Notes
 
 ## Open questions
-None.
+- Should a double tap be forgiven even when it's the right key for the next beat, and is within that
+  beat's window? Rule 8 says that it hits that beat, so for now it does, as an early hit. It can
+  happen from about 100 bpm, where two beats in a row take the same key. Forgiving it would ignore
+  the key of a player who's late for one beat and early for the next.
 
 ## Rules that must always hold
 1. No cup is ever lost or duplicated.
@@ -22,6 +25,9 @@ None.
 12. Going back leaves no trace: the cups and the score end as if the undone beats had never been
     played.
 13. Practice never sets or changes a best score.
+14. A forgiven tap moves no cup, and changes no grade, timing or streak.
+15. Every other stray key adds a zero to my timing and ends my streak, unless it comes during the
+    count-in, after a pause until the next beat, or after the last beat.
 
 ## Other rules
 - The player is one of the six friends, so there are six people and six cups.
@@ -34,8 +40,12 @@ None.
 - A key within 60 ms of its beat is perfect (100%), within 120 ms good (75%), and within 180 ms
   early or late (40%). Timing is the average over the beats, and each stray key adds a zero to it.
 - The first key in a beat's window settles that beat, and a wrong one scores nothing. But a clap on
-  a choice is a stray key, and the choice stays open.
-- Stray keys are free during the count-in, after a pause until the next beat, and after the last beat.
+  a choice is a stray key, and the choice stays open. A forgiven tap is neither wrong nor stray.
+- If a key hit the last beat played, each repeat of it up to 250 ms after the hit is forgiven. That's
+  real time, at any speed, and no repeat lengthens it or stray key cuts it short. A capital or an
+  arrow is the same key as the letter or Space that makes the same move.
+- A repeat that lands in the next beat's window hits that beat if it's a right key for it, and the
+  250 ms start again. Otherwise it's forgiven, and that beat stays open.
 - A miss, a wrong key or a stray key ends the streak, and hides the forecast until the next hit.
 - A pause hides the table, and the next beat comes at least two seconds after it ends.
 - Pausing is free, even to think before a choice or to retake a late beat, and can't cost a star.
