@@ -13,7 +13,9 @@ fn Game.attempt(edit self, attempt: Attempt) {
   beat = @play.beats_left()[0]
   @advance(@play.beat_times[@play.moves.size] + 1ms * (attempt.offset else 181) - @play.time)
   if attempt.offset is not none { @press(helpers.action_for(beat, beat.move(attempt.trick))) }
-  if attempt.strays and not @is_paused { @press(:clap) }
+  if attempt.strays and not @is_paused {
+    @press(if beat is :choice { :clap } else { :swap })
+  }
 }
 
 test "practice ends up as a real try would that played only the beats that weren't undone" (

@@ -17,6 +17,9 @@ table trick_for(beat: Beat, action: Action) -> Trick? {
   _                                | _     => none
 }
 
+// The action that hit a beat, and when it came.
+pub data Hit { action: Action, time: Duration }
+
 pub type Performance {
   pub readonly round: Round,
   pub readonly beat_times: List<Duration>,
@@ -26,6 +29,7 @@ pub type Performance {
   pub readonly tally: Tally = Tally.new(),
   pub readonly history: List<Tally> = [Tally.new()],  // at the start, and just after each beat
   pub readonly is_leading_in: Bool = true,
+  pub readonly last_hit: Hit? = none,  // of the last beat played, unless a lead-in has begun since
 }
   claim @moves.size <= @round.beats.size and @beat_times.size == @round.beats.size
   // Each beat that has been played was judged once.
@@ -141,12 +145,13 @@ pub fn Performance.advance(edit self, elapsed: Duration) {
 
 // Winds the clock back if need be, so that the next beat is at least `lead` away.
 pub fn Performance.lead_in(edit self, lead: Duration) {
-  claim self == Performance { ..old self, time: @time, is_leading_in: true }
+  claim self == Performance { ..old self, time: @time, is_leading_in: true, last_hit: none }
   claim @time <= old @time
   claim if @next_beat_time() is some(due) { @time <= due - lead }
 
   if @next_beat_time() is some(due) { @time = min(@time, due - lead) }
   @is_leading_in = true
+  @last_hit = none  // The clock may pass that hit's time again.
 }
 
 // Moves to the same point of the song, played at another speed.
@@ -168,6 +173,7 @@ pub fn Performance.go_back_to(edit self, count: Size) {
     and @is_leading_in == old @is_leading_in
 
   proof played_in_two_parts(@round.start, @moves, count)
+  if count < @moves.size { @last_hit = none }
   @circle = @circle.rewound(@moves[count..])
   @moves.truncate(count)
   @history.truncate(count + 1)
@@ -221,14 +227,23 @@ pub fn Performance.press(edit self, action: Action) {
   }
 
   due = @next_beat_time() else return
-  grade = timing.grade(@time - due) else return @count_stray()
   beat = @round.beats[@moves.size]
-  match trick_for(beat, action) {
-    some(trick) => @play_beat(trick, grade)
+  match (timing.grade(@time - due), trick_for(beat, action)) {
+    // At a fast tempo this can look like a double tap, but the right key always hits its beat.
+    (some(grade), some(trick)) => {
+      @play_beat(trick, grade)
+      @last_hit = Hit { action, time: @time }
+    }
+    _ if @repeats_last_hit(action) => {}
+    (none, _) => @count_stray()
     // This may be a late clap for an earlier beat, and bad timing alone mustn't lose the round.
-    none if beat is :choice => @count_stray()
-    none => @play_beat(:plain, :wrong_key)
+    (some(_), none) if beat is :choice => @count_stray()
+    (some(_), none) => @play_beat(:plain, :wrong_key)
   }
+}
+
+fn Performance.repeats_last_hit(self, action: Action) -> Bool {
+  @last_hit is some(hit) and hit.action == action and @time - hit.time <= timing.double_tap_time
 }
 
 // Tapping along with the count-in, or after a pause, is free.
@@ -243,6 +258,7 @@ fn Performance.play_beat(edit self, trick: Trick, grade: Grade) {
   @tally.add(grade)
   @history.push(@tally)
   @is_leading_in = false
+  @last_hit = none
 }
 
 // Two tries at a round that make the same choices end with the same cups, whatever else was

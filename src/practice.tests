@@ -61,7 +61,7 @@ test "a win in practice sets no best score, but Enter then plays the round for r
 test "a better score in practice doesn't replace a real one" {
   var player = Player.in_song(0, seed: 3)
   player.perform(1)
-  player.press(" ")
+  player.press("s")
   player.perform(31)
   player.wait(6s)
   player.press("t")
@@ -141,7 +141,7 @@ test "a change of speed keeps the cups, the grades and the place in the song" {
 
   player.press("\r+++++---\r")
   player.perform(10)
-  player.press(" ")
+  player.press("s")
   player.wait_for_beat(170ms)
   before = player.game().play
   player.press("\r{keys}\r")

@@ -3,6 +3,9 @@
 // How far from a beat a key still counts. Even at the top tempo, two beats' windows don't meet.
 pub const window = 180ms
 
+// How long after a hit the same key is taken for a double tap.
+pub const double_tap_time = 250ms
+
 pub table Grade | points: Size {
   perfect       | 100
   good          | 75

@@ -19,6 +19,7 @@ test "the player is told how each key landed" {
   var player = Player.in_song(0)
   player.perform(1)
   expect player.sees("PERFECT!") and player.sees("streak 1")
+  player.wait(251ms)
   player.press(" ")
   expect player.sees("off the beat") and player.sees("timing 50%")
   player.wait_for_beat()
