@@ -137,3 +137,59 @@ test "the winning choices win, however the keys for the other beats are timed" (
 
   expect play.is_over() and play.circle.is_home()
 }
+
+// A key, and the tens of milliseconds since the one before it.
+data Tap { action: Action, delay: TapDelay }
+type TapDelay = Int where 0 <= it <= 30
+
+// The model notes which key settled each beat, when it came, and whether it was right.
+test "a flurry of keys is judged as a plain model of the rules says" (taps: List<Tap>) {
+  (song, first) = each((0, 5), (3, 54), (4, 68))
+  var play = new_performance(song, 1)
+  perform(edit play, copy play.round.winning_moves[..first])
+  var settled_by = Map<Int, (Action, Duration, Bool)>(), strays = 0
+  last_key = helpers.action_for(play.round.beats[first - 1], play.moves[first - 1])
+  settled_by[first - 1] = (last_key, play.time, true)
+  for Tap { action, delay } in taps {
+    play.advance(10ms * delay)
+    (before, next) = (play, play.moves.size)
+    if play.is_over() { break }
+    play.press(action)
+
+    step = songs.all[song].pattern.get(next % 8)
+    is_right = if step is some(wanted) { wanted.name == action.name } else { action is not :clap }
+    is_on_beat = (play.time - play.beat_times[next]).abs() <= 180ms
+    is_repeat = settled_by.get(next - 1) is some((key, time, true))
+      and key == action
+      and play.time - time <= 250ms
+    if is_on_beat and (is_right or (step is not none and not is_repeat)) {
+      settled_by[next] = (action, play.time, is_right)
+      expect play.moves.size == next + 1 and (play.tally.grades[next].points > 0) == is_right
+    } else if is_repeat {
+      expect play == before
+    } else {
+      strays += 1
+      expect play.moves.size == next and play.tally.streak == 0
+    }
+
+    expect play.tally.strays == strays
+  }
+}
+
+test "no double tap makes a choice, in any song, however late the hit and its repeat" {
+  var play = new_performance(each(0..songs.all.size), 1)
+  round = play.round
+  for at, beat in round.beats {
+    action = helpers.action_for(beat, round.winning_moves[at])
+    offset = if at % 8 == 6 { 180ms } else { 0s }
+    play.advance(play.beat_times[at] + offset - play.time)
+    play.press(action)
+    if at % 8 == 6 {
+      play.advance(250ms)
+      play.press(action)
+      expect play.moves.size == at + 1
+    }
+  }
+
+  expect play.circle.is_home() and play.tally.strays == 0
+}
