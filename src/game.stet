@@ -109,6 +109,7 @@ pub fn Game.press(edit self, action: Action) {
   claim @warns_in_time(old self)
 
   spec was = old @play
+  claim if was.forgives(action) { self == old self }
   claim if not old @is_paused
       and was.is_on_beat_after(0s)
       and fits(action, was.round.beats[was.moves.size]) {

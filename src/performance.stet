@@ -39,6 +39,12 @@ pub type Performance {
   claim @circle == played(@round.start, @moves)
   claim @history.size == @moves.size + 1 and @history[0] == Tally.new()
   claim every count, tally in @history { tally.grades == @tally.grades[..count] }
+  // Only a key that hit the last beat played can have its repeats forgiven.
+  claim if @last_hit is some(hit) {
+    @moves.size > 0
+      and @tally.grades[@moves.size - 1].points > 0
+      and fits(hit.action, @round.beats[@moves.size - 1])
+  }
   // Nothing else changes the round, takes back a move or judges a beat again.
   claim every method except [retime, go_back_to] { @continues(old self) }
 
@@ -104,6 +110,14 @@ pub spec fn Performance.has_hit(self, earlier: Performance, action: Action) -> B
     and @tally.strays == earlier.tally.strays
 }
 
+// Whether `action` would now be an extra tap on the last hit, and not a hit on the next beat.
+pub spec fn Performance.forgives(self, action: Action) -> Bool {
+  hit = @last_hit else return false
+  hit.action == action
+    and @time - hit.time <= 250ms
+    and not (@is_on_beat_after(0s) and fits(action, @round.beats[@moves.size]))
+}
+
 // Whether this is one of the actions that a beat asks for.
 pub spec fn fits(action: Action, beat: Beat) -> Bool {
   :fixed(move) = beat else return action is not :clap
@@ -136,6 +150,7 @@ pub fn Performance.advance(edit self, elapsed: Duration) {
   claim @is_over() or @time - @beat_times[@moves.size] <= 180ms
   claim @tally.strays == old @tally.strays
   claim if @moves.size > old @moves.size { @is_just_after_beat() }
+  claim @last_hit == if @moves.size > old @moves.size { none } else { old @last_hit }
 
   @time += elapsed
   while @next_beat_time() is some(due) and @time - due > timing.window {
@@ -192,10 +207,18 @@ pub fn Performance.press(edit self, action: Action) {
   // A choice can't be taken back, so only a key that asks for a pass, a flip or a swap uses one up.
   claim if @moves.size > at and @round.beats[at] is :choice { action is :pass | :flip | :swap }
 
-  // A key that's on time plays its beat. The one exception is a clap on a choice.
+  // A double tap changes nothing at all, so it can't lengthen its own 250 ms. Each hit starts them.
   spec was = old self
+  claim if was.forgives(action) { self == was }
+  claim if @moves.size > at and @tally.grades[at].points > 0 {
+    @last_hit == Hit { action, time: @time }
+  }
+
+  // Any other key that's on time plays its beat. The one exception is a clap on a choice.
   claim (@moves.size > at)
-    == (was.is_on_beat_after(0s) and not (action is :clap and @round.beats[at] is :choice))
+    == (was.is_on_beat_after(0s)
+      and not was.forgives(action)
+      and not (action is :clap and @round.beats[at] is :choice))
   claim if @moves.size > at {
     @tally.strays == was.tally.strays
       and if fits(action, @round.beats[at]) {
@@ -209,7 +232,7 @@ pub fn Performance.press(edit self, action: Action) {
   claim if @moves.size > at { @is_just_after_beat() }
 
   // Any other key moves no cup, judges no beat and never improves the timing or the streaks. It
-  // counts as a stray, except in a lead-in or after the last beat.
+  // counts as a stray, unless it's forgiven, or comes in a lead-in or after the last beat.
   claim if @moves.size == at {
     self == Performance { ..was, tally: @tally } and @tally.grades == was.tally.grades
   }
@@ -219,7 +242,7 @@ pub fn Performance.press(edit self, action: Action) {
   }
 
   claim if @moves.size == at {
-    if was.is_leading_in or was.is_over() {
+    if was.forgives(action) or was.is_leading_in or was.is_over() {
       @tally == was.tally
     } else {
       @tally.strays == was.tally.strays + 1 and @tally.streak == 0
