@@ -20,6 +20,11 @@ Beats slide along a lane. Press each one's key as it reaches the mark. There's n
 | T | practice, from the menu, a pause or the results |
 | Q | quit |
 
+A double tap counts as one press. If a key hits a beat and comes again within 250 ms of that hit, at
+any speed, the extra taps cost nothing, and the first one's grade and choice stand. A capital or an
+arrow for the same move is the same key. Repeating a wrong or stray key isn't forgiven. And in a fast
+song, a repeat that's the right key for the next beat, and is within 180 ms of it, hits that beat.
+
 Each bar ends in a handoff where you choose: just pass, or flip or swap first. Meanwhile your
 friends repeat the tricks in their routines, and the tempo rises with every bar.
 
@@ -66,14 +71,20 @@ The proofs are about the game's state, and stop where it's drawn. They don't rul
 
 **Beats and pauses**
 
-These are proved of the song's rules. That wrong keys, stray keys and the time of a missed beat get
-from the view to those rules is only tested.
+These are proved of the song's rules. That wrong keys, stray keys, double taps and the time of a
+missed beat get from the view to those rules is only tested.
 - An action plays the next beat just if it's within 180 ms of it, except that a clap always leaves
-  a choice open. The right action is perfect within 60 ms, good within 120 ms, and otherwise early
-  or late. A beat is missed when its window has closed, and no sooner.
+  a choice open, and a forgiven tap plays nothing. The right action always hits: it's perfect within
+  60 ms, good within 120 ms, and otherwise early or late. A beat is missed when its window has
+  closed, and no sooner.
+- Until the song is paused or goes back, a tap is forgiven just if it repeats the action that hit the
+  last beat played, comes at most 250 ms after that hit, and doesn't hit the next beat. It changes
+  nothing at all, and no stray key changes when those 250 ms end.
 - No two beats' windows meet, at any speed. Each beat that's played is judged once, and its grade
   never changes, unless practice undoes that beat.
 - An action between beats moves no cup, judges no beat and never raises the timing or a streak.
+  Unless it's forgiven, it counts as one stray and ends the streak, except in the count-in, from a
+  pause or going back until the next beat, and after the last beat.
 - Pausing and resuming leave the cups, the grades and the streaks alone. So do waiting in a pause,
   changing the speed, any other key there but R, T, M and practice's B, and being held up for over
   a second. The next beat comes at least two seconds after a pause ends.
@@ -120,6 +131,7 @@ round has as many beats as its song.
   should, and that a key can't dismiss a warning that hasn't been drawn.
 - The speed's steps, its effect on the tempo, and that it's remembered.
 - The words of the warning and of a lost round's results, and the number of the bar that they name.
+- That a double tap has the same 250 ms at any speed, and never makes a choice in these five songs.
 - That Ctrl-Z pauses, and that all the keys that pile up in a hold-up are dropped.
 - That the winning choices still win when the other keys are in order, but up to half a second off.
 - How grades and stray keys average into the timing, how a streak grows, the exact tempos and the
