@@ -41,9 +41,9 @@
   early or late (40%). Timing is the average over the beats, and each stray key adds a zero to it.
 - The first key in a beat's window settles that beat, and a wrong one scores nothing. But a clap on
   a choice is a stray key, and the choice stays open. A forgiven tap is neither wrong nor stray.
-- If a key hit the last beat played, each repeat of it up to 250 ms after the hit is forgiven. That's
-  real time, at any speed, and no repeat lengthens it or stray key cuts it short. A capital or an
-  arrow is the same key as the letter or Space that makes the same move.
+- If a key hit the last beat played, each repeat of it up to 250 ms after the hit is forgiven.
+  That's real time, at any speed, and no repeat lengthens it or stray key cuts it short. A capital
+  or an arrow is the same key as the letter or Space that makes the same move.
 - A repeat that lands in the next beat's window hits that beat if it's a right key for it, and the
   250 ms start again. Otherwise it's forgiven, and that beat stays open.
 - A miss, a wrong key or a stray key ends the streak, and hides the forecast until the next hit.

@@ -22,7 +22,7 @@ Beats slide along a lane. Press each one's key as it reaches the mark. There's n
 
 A double tap counts as one press. If a key hits a beat and comes again within 250 ms of that hit, at
 any speed, the extra taps cost nothing, and the first one's grade and choice stand. A capital or an
-arrow for the same move is the same key. Repeating a wrong or stray key isn't forgiven. And in a fast
+arrow for the same move is the same key. Repeating a wrong or stray key isn't forgiven. In a fast
 song, a repeat that's the right key for the next beat, and is within 180 ms of it, hits that beat.
 
 Each bar ends in a handoff where you choose: just pass, or flip or swap first. Meanwhile your
@@ -77,9 +77,9 @@ missed beat get from the view to those rules is only tested.
   a choice open, and a forgiven tap plays nothing. The right action always hits: it's perfect within
   60 ms, good within 120 ms, and otherwise early or late. A beat is missed when its window has
   closed, and no sooner.
-- Until the song is paused or goes back, a tap is forgiven just if it repeats the action that hit the
-  last beat played, comes at most 250 ms after that hit, and doesn't hit the next beat. It changes
-  nothing at all, and no stray key changes when those 250 ms end.
+- Until the song is paused or goes back, a tap is forgiven just if it repeats the action that hit
+  the last beat played, comes at most 250 ms after that hit, and doesn't hit the next beat. It
+  changes nothing at all, and no stray key changes when those 250 ms end.
 - No two beats' windows meet, at any speed. Each beat that's played is judged once, and its grade
   never changes, unless practice undoes that beat.
 - An action between beats moves no cup, judges no beat and never raises the timing or a streak.
