@@ -65,30 +65,32 @@ The proofs are about the game's state, and stop where it's drawn. They don't rul
 **Winning**
 - Every round can be won with Space, F, P and S, wherever each key falls within 180 ms of its beat,
   and however the frames fall, up to a second apart. This is for a real round with no pause, and
-  starts where the view has been handed each key and its time.
+  goes by when the game reads each key, which can be late if the program or the terminal is stuck.
 - A finished round is a win just if its moves bring every cup home upright, whichever choices
   were made.
 
 **Beats and pauses**
 
-These are proved of the song's rules. That wrong keys, stray keys, double taps and the time of a
-missed beat get from the view to those rules is only tested.
-- An action plays the next beat just if it's within 180 ms of it, except that a clap always leaves
-  a choice open, and a forgiven tap plays nothing. The right action always hits: it's perfect within
-  60 ms, good within 120 ms, and otherwise early or late. A beat is missed when its window has
-  closed, and no sooner.
-- Until the song is paused or goes back, a tap is forgiven just if it repeats the action that hit
-  the last beat played, comes at most 250 ms after that hit, and doesn't hit the next beat. It
-  changes nothing at all, and no stray key changes when those 250 ms end.
-- No two beats' windows meet, at any speed. Each beat that's played is judged once, and its grade
-  never changes, unless practice undoes that beat.
-- An action between beats moves no cup, judges no beat and never raises the timing or a streak.
-  Unless it's forgiven, it counts as one stray and ends the streak, except in the count-in, from a
-  pause or going back until the next beat, and after the last beat.
+These are proved of the song's rules. That the game hands those rules each wrong key, stray key and
+double tap, and the time of a missed beat, is only tested.
+- A beat's window runs from 180 ms before it to 180 ms after. No two windows meet, at any speed.
+- A clap, flip, pass or swap plays the next beat just if it's in that beat's window. There are two
+  exceptions: a clap leaves a choice open, and a forgiven tap plays nothing.
+- The right key in the window always hits: it's perfect within 60 ms, good within 120 ms, and
+  otherwise early or late. A beat is missed when its window has closed, and no sooner.
+- Each beat that's played is judged once, and its grade never changes, unless practice undoes it.
+- Until the song is paused or goes back, a tap is forgiven just if it repeats the key that hit the
+  last beat played, comes at most 250 ms after that hit, and doesn't hit the next beat. A forgiven
+  tap changes nothing at all, and no stray key changes when those 250 ms end.
+- A key between beats moves no cup, judges no beat and never raises the timing or a streak.
+- Unless it's forgiven, such a key counts as one stray and ends the streak. But it's free after the
+  last beat, and while the lane says "get ready". It's only tested that "get ready" lasts just from
+  the start, a pause or going back until the next beat.
 - Pausing and resuming leave the cups, the grades and the streaks alone. So do waiting in a pause,
   changing the speed, any other key there but R, T, M and practice's B, and being held up for over
   a second. The next beat comes at least two seconds after a pause ends.
-- If the first thing after a hold-up of over a second is a key, it leaves the song paused.
+- If the program is held up for over a second, and the first thing that it then gets is a key, that
+  key leaves the song paused.
 
 **The forecast**
 - At any point, on the winning path or off it, the forecast for Pass, Flip or Swap is how the cups
@@ -118,8 +120,9 @@ missed beat get from the view to those rules is only tested.
 - A loss gets no star, and a win gets one, two from 70% timing and three from 90%.
 
 ## What's checked as the game runs
-On every deal, it's checked that the rule of thumb above leads to the winning choices, and that the
-round has as many beats as its song.
+On every deal, it's checked that the round has as many beats as its song, and that the rule in bold
+under "How to play" wins if you follow it from the first bar. Once you've made another choice, that
+rule can lose a round that could still be won.
 
 ## What's only tested
 - All that's drawn. The tests read the lane's cue for every beat of every song. They compare the
