@@ -53,3 +53,52 @@ README.md said that strays are proved to count everywhere but in the count-in, a
 the next beat. No claim says that those free spells end: a copy in which they never do, so that no
 stray ever counts, still proved all 152 claims. README.md now says that this is only tested. It also
 says that the rule of thumb is checked only when it's followed from the first bar.
+
+## 2027-01-08, a second review, at f290d44
+
+### What was tried
+- The built program on a pseudo-terminal: odd and extreme `--seed` values, pipes in place of a
+  terminal, other values of TERM, NO_COLOR, a hang-up, shrinking the terminal just before a choice,
+  control and Alt keys, a paste, the other encoding of the arrows, and pausing as a choice's window
+  closes. First Sip still gets 1900 on a 640 by 200 terminal. The slowest of 150 deals of The Big
+  Squeeze took 15 ms, and its lost results keep up with a key that's held down.
+- A model of NOTES.md, written afresh and not kept, against the screens of a `Session`: 500,000
+  random keys, waits, hold-ups and resizes over all five songs, with practice, B, T and the speed
+  keys. The cups, forecasts, timing, streaks, warnings, results and best scores always agreed.
+
+### Bugs
+Both are narrow, and both come of asking for a pause as a choice's window closes. Each starts with
+`tmp/main --seed 3` on a pseudo-terminal, and First Sip's first seven beats played on time.
+
+**1. Esc pauses about 50 ms late, so a choice that was still open is missed, and the round lost.**
+- *Input:* a real round. Press Esc 150 ms after the first choice is due. Resume by Enter, and play
+  every beat that's left on time, with the choices that win: Flip, Pass, Swap, Pass.
+- *Right answer:* three stars and 1900, which is what Enter in place of that Esc gives. The window
+  is open until 180 ms, README.md gives both keys for a pause, and NOTES.md says that pausing is
+  free, even "to retake a late beat", and can't cost a star.
+- *What it did:* it missed the choice, and then paused in bar 2. The results were a loss, 1710 and
+  "Lost in bar 1: you missed the choice". Esc at 100 ms was in time, and at 140 and 160 ms it wasn't.
+
+**2. In practice, a key that asks for a pause can dismiss a warning that was never drawn, and the
+song plays on.**
+- *Input:* T, and Esc 135 ms after the first choice is due. Or hold the program up (SIGSTOP, then
+  SIGCONT) for 0.6 s from 100 ms before that choice, and press Enter as the choice is due.
+- *Right answer:* the song is paused. The player asked for that while it was playing, and a losing
+  choice pauses it too. README.md says that "a key can't dismiss a warning that hasn't been drawn".
+  NOTES.md lets only B and Q act on it, if they're the first key to come after the window closes.
+- *What it did:* it missed the choice, said "get ready" and went on with bar 2. The line "Lost in
+  bar 1: you missed the choice, and only Flip kept a way home" was never sent to the terminal, though
+  the badge "There's no way home" was. The hold-up did this in 4 of 4 tries. With Esc from 150 to
+  175 ms, the line was up for 12 to 38 ms, and the song went on too.
+
+### For the owner to decide
+1. **Should the menu say that a swap counts even if the cup arrives upside down?** It says to swap
+   if that "sends one home". README.md's "Green `\A/` is home" and the results' "Cups home" both mean
+   upright too, but the rule only works if an upside-down cup counts, as its wording in README.md
+   has it ("to its owner"). Seed 30, Porch Swing, T: in bar 1 Swap's row has a red `/A\` under Ada,
+   and no new green cup. Read that way the menu says Flip, which gives "Lost in bar 1". Over seeds
+   0 to 299, that reading loses 0, 6, 60, 93 and 195 first deals of the five songs, in order. The
+   wording in README.md loses none.
+2. **Should practice's warning ignore Enter and Esc for a moment?** A player who sees a choice slip
+   by, and reaches for pause, resumes the song instead. In the setting of bug 2, Enter 250 ms after
+   the choice dismisses a warning that has been up for 70 ms at most.
