@@ -1,7 +1,9 @@
 // These tests run the real main on a fake terminal. Time is simulated, so waiting takes no time.
 import sockets { FakeSignals }
 import system { FakeEnv, FakeLog, FakeStdin, FakeStdout }
+import tasks
 import unix { FakeTerminal }
+import ./sessions { Player }
 import ./songs
 
 with Env = FakeEnv.new(),
@@ -90,4 +92,50 @@ test "whichever key hands the terminal back to the shell, the song waits for the
   if Terminal.set_input_mode.calls.any(call => call.args.mode is :stopped) {
     expect Stdout.out.contains("P A U S E D")
   }
+}
+
+// A terminal that takes no output from one time until another.
+type Stall { from: MonotonicTime, until: MonotonicTime }
+
+Stall is Stdout {
+  forward write, flush
+
+  fn write_unbuffered(self, data: [u8], more_ms: Int) -> Stdout.write_unbuffered {
+    now = Clock.monotonic()
+    if @from <= now < @until and tasks.sleep(@until - now) is not :woke { return :canceled }
+    Stdout.write_unbuffered(data, more_ms)
+  }
+}
+
+// Runs the game, with a stall, until it reads a Q. Returns a player who can go on from there.
+fn after_stall(from: Duration, length: Duration) -> Player {
+  var state = App.new(3)
+  start = Clock.monotonic() + from
+  with Stdout = Stall { from: start, until: start + length } { _ = run_on_screen(edit state) }
+  var player = Player { state, session: ui.Session.new((80, 24)) }
+  player.session.advance(state.clock)
+  player.look()
+  player
+}
+
+test "a terminal that stops taking output costs no beat, and makes no key a stray" {
+  run_as_written()  // If a key were lost, the round would rightly be lost too.
+  set_time_limit(120s)
+  (beat, length) = each((4, 3s), (6, 1200ms))
+  times = songs.all[0].beat_times()
+  from = times[beat] + 20ms
+  Stdin.after(0s, "\r")
+  for at, time in times {
+    if time < from + length { Stdin.after(time, winning_keys[at..at + 1]) }
+  }
+
+  Stdin.after(from + length + 10ms, "q")
+  var player = after_stall(from, length)
+  tally = player.game().play.tally
+  expect not tally.grades.has(:missed) and tally.strays == 0
+  player.wait(500ms)
+  if player.sees("P A U S E D") { player.press("\r") }
+  player.perform(32 - tally.grades.size)
+  player.wait(6s)
+  expect player.sees("★ ★ ★") and player.sees("32 of 32")
 }

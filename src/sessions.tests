@@ -52,6 +52,12 @@ pub fn Player.wait(edit self, time: Duration) {
   }
 }
 
+// Lets time pass with no frame, as if the program were stopped. It then reads what was typed.
+pub fn Player.hold_up(edit self, time: Duration, typed: Str = "") {
+  @session.advance(time)
+  @press(typed)
+}
+
 pub fn Player.game(self) -> Game { @state.game else panic("no game is under way") }
 
 pub fn Player.wait_for_beat(edit self, offset: Duration = 0s) {

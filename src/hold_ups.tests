@@ -1,0 +1,54 @@
+// Hold-ups of up to a second, as the player sees them. main.tests has the stuck terminals.
+import ./sessions { Player }
+
+// Returns First Sip just as its seventh beat is hit. The choice is next, and only Flip wins.
+fn before_choice(is_practice: Bool = false) -> Player {
+  var player = if is_practice { Player.in_practice(0, seed: 3) } else { Player.in_song(0, seed: 3) }
+  player.perform(7)
+  player
+}
+
+test "a hold-up over a choice pauses the song with that choice still to play" {
+  var player = before_choice()
+  player.wait_for_beat(-50ms)
+  player.hold_up(300ms, typed: "f")
+  expect player.sees("P A U S E D") and player.sees("bar 1/4")
+  expect player.sees("timing 100%") and player.sees("streak 7")
+  player.wait(500ms)
+  player.press("\r")
+  player.perform(25)
+  player.wait(6s)
+  expect player.sees("★ ★ ★") and player.sees("1900")
+}
+
+test "a hold-up over a choice brings no warning in practice" {
+  var player = before_choice(is_practice: true)
+  player.wait_for_beat(-100ms)
+  player.hold_up(600ms, typed: "\r")
+  expect player.sees("P A U S E D") and player.sees("bar 1/4")
+  expect player.sees("timing 100%") and player.sees("streak 7") and not player.sees("way home")
+}
+
+test "a brief hold-up doesn't pause the song, and its key hits" {
+  var player = before_choice()
+  player.wait_for_beat(-50ms)
+  player.hold_up(100ms, typed: "f")
+  expect not player.sees("P A U S E D") and player.sees("streak 8")
+}
+
+test "a hold-up between beats doesn't pause the song" {
+  var player = Player.in_song(0, seed: 3)
+  player.perform(1)
+  player.wait(250ms)
+  player.hold_up(300ms)
+  expect not player.sees("P A U S E D")
+  player.perform(31)
+  player.wait(6s)
+  expect player.sees("1900")
+}
+
+test "with no hold-up, a choice that's let go is missed, and the song plays on" {
+  var player = before_choice()
+  player.miss()
+  expect player.sees("missed") and player.sees("bar 2/4") and not player.sees("P A U S E D")
+}
