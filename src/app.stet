@@ -72,8 +72,8 @@ pub fn App.is_waking(self) -> Bool { @woke_at is some(woke) and @clock - woke < 
 
 // Catches up with `now`, which is how long the program has been running.
 pub fn App.advance_to(edit self, now: Duration) {
-  // Neither a pause nor being held up for over a second costs a beat.
-  claim if old @game is some(was) and (was.is_paused or now - old @clock > 1s) {
+  // Neither a pause nor being held up for over 150 ms costs a beat.
+  claim if old @game is some(was) and (was.is_paused or now - old @clock > 150ms) {
     @game is some(current) and current.play.stands_as(was.play)
   }
 

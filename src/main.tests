@@ -1,4 +1,5 @@
 // These tests run the real main on a fake terminal. Time is simulated, so waiting takes no time.
+import sim
 import sockets { FakeSignals }
 import system { FakeEnv, FakeLog, FakeStdin, FakeStdout }
 import tasks
@@ -94,24 +95,28 @@ test "whichever key hands the terminal back to the shell, the song waits for the
   }
 }
 
-// A terminal that takes no output from one time until another.
-type Stall { from: MonotonicTime, until: MonotonicTime }
+// A terminal that takes no output from one time until another, and then is slow with each write.
+type Stall { from: MonotonicTime, until: MonotonicTime, delay: Duration }
 
 Stall is Stdout {
   forward write, flush
 
   fn write_unbuffered(self, data: [u8], more_ms: Int) -> Stdout.write_unbuffered {
     now = Clock.monotonic()
-    if @from <= now < @until and tasks.sleep(@until - now) is not :woke { return :canceled }
+    wait = if now < @from { 0s } else { max(@until - now, @delay) }
+    if wait > 0s and tasks.sleep(wait) is not :woke { return :canceled }
     Stdout.write_unbuffered(data, more_ms)
   }
 }
 
 // Runs the game, with a stall, until it reads a Q. Returns a player who can go on from there.
-fn after_stall(from: Duration, length: Duration) -> Player {
+fn after_stall(from: Duration, length: Duration, delay: Duration = 0s) -> Player {
   var state = App.new(3)
   start = Clock.monotonic() + from
-  with Stdout = Stall { from: start, until: start + length } { _ = run_on_screen(edit state) }
+  with Stdout = Stall { from: start, until: start + length, delay } {
+    _ = run_on_screen(edit state)
+  }
+
   var player = Player { state, session: ui.Session.new((80, 24)) }
   player.session.advance(state.clock)
   player.look()
@@ -138,4 +143,33 @@ test "a terminal that stops taking output costs no beat, and makes no key a stra
   player.perform(32 - tally.grades.size)
   player.wait(6s)
   expect player.sees("★ ★ ★") and player.sees("32 of 32")
+}
+
+type Tens = Int where 0 <= it <= 120  // of milliseconds
+
+test "no key that comes on its beat misses, whenever and however the terminal is stuck" (
+  start: Tens,
+  stall: Tens,
+  slowness: Tens,
+) {
+  run_as_written()  // If a key were lost, its beat would rightly be missed.
+  set_time_limit(120s)
+
+  // When a frame is overdue, term_ui gives a read 1 ms. That's enough for a real terminal to hand
+  // over a waiting key, but the fake would take 2 ms.
+  sim.set_max_delay(0ms)
+  times = songs.all[4].beat_times()
+  (from, length, delay) = (times[0] - 200ms + 10ms * start, 10ms * stall, 2ms * slowness)
+  end = from + length + 600ms
+  keys = "fp pfp"[..times.count(time => time < end)]
+  Stdin.after(0s, "\x1b[A\r")
+  for at in 0..keys.size { Stdin.after(times[at], keys[at..at + 1]) }
+  Stdin.after(end, "q")
+  ended = after_stall(from, length, delay).game()
+  expect ended.play.tally.streak == ended.play.moves.size and ended.play.tally.strays == 0
+
+  // The song needn't stop for a terminal that nearly keeps up, and mustn't unless it pauses.
+  expect ended.is_paused or ended.play.moves.size == keys.size
+  if max(length, delay) < 130ms { expect not ended.is_paused }
+  if length > 1020ms { expect ended.is_paused }
 }

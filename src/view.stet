@@ -65,6 +65,18 @@ fn press_key(edit state: App, key: Key, now: Duration) {
       and current.play.time == was.play.time + elapsed
   }
 
+  // However long a key that came on its beat waits to be read, it hits, or the beat waits for it.
+  claim if old state.game is some(was)
+      and not was.is_paused
+      and was.play.next_beat_time() is some(due)
+      and was.play.time <= due <= was.play.time + elapsed
+      and action_for(key) is some(action)
+      and fits(action, was.play.round.beats[was.play.moves.size]) {
+    state.game is some(current)
+      and (current.play.has_hit(was.play, action)
+        or (current.is_paused and current.play.stands_as(was.play)))
+  }
+
   // A key that ends a hold-up was typed at the song, so it can't resume, restart or leave it.
   claim if old state.game is some(was)
       and not was.is_paused
