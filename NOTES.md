@@ -28,6 +28,8 @@
 14. A forgiven tap moves no cup, and changes no grade, timing or streak.
 15. Every other stray key adds a zero to my timing and ends my streak, unless it comes during the
     count-in, after a pause until the next beat, or after the last beat.
+16. A key that reaches the game exactly on its beat never misses because of a hold-up or a stuck
+    terminal.
 
 ## Other rules
 - The player is one of the six friends, so there are six people and six cups.
@@ -49,10 +51,11 @@
 - A miss, a wrong key or a stray key ends the streak, and hides the forecast until the next hit.
 - A pause hides the table, and the next beat comes at least two seconds after it ends.
 - Pausing is free, even to think before a choice or to retake a late beat, and can't cost a star.
-- A song pauses by itself at Ctrl-Z, if the terminal is too small, or if the program is held up for
-  over a second. Keys typed during such a hold-up, or in the 250 ms after it, are dropped, except Q.
-- A shorter hold-up doesn't pause the song, and can cost a beat, even a choice. If only the terminal
-  is stuck, as on a bad connection, the song plays on unseen.
+- A song pauses by itself at Ctrl-Z, or if the terminal is too small.
+- A hold-up runs from one look at the keyboard to the next, and the game looks every 18 ms unless
+  it's stopped, starved or waiting for the terminal to take a frame.
+- Keys typed during a hold-up that pauses the song, or in the 250 ms after it, are dropped, except
+  Q. Those typed during any other hold-up are judged as if they came at its end.
 - Cups start scrambled, wherever building the round backward left them.
 - In the first three songs, only two, three and four of the friends have a trick in their routines.
 - Any song can be played at once. Best scores rank by stars and then by points, and aren't saved.

@@ -39,6 +39,16 @@ or 75 under someone else's cup. A win gets one star, two at 70% timing, and thre
 The results of a lost round name the bar that lost it, and the choices that would have kept a way
 home.
 
+## Slow machines and terminals
+If the game can't take your keys for over 150 ms, because it's held up or its terminal is stuck, and
+a beat's window closes in that time, the song pauses with that beat still to play. A hold-up of over
+a second always pauses. Either way, the keys that you typed meanwhile are dropped. Any other hold-up
+plays on, and its keys count from when it ends.
+
+So a very slow terminal may pause often. Keys that are delayed before they reach the game, as on a
+bad connection, count as late. And the game can't tell that a terminal is stuck until the buffers on
+the way to it are full, so until then the song plays on, and your keys are judged on time.
+
 ## Practice
 T in the menu practices a new round. T in a pause or at the results practices that same round, from
 the bar that lost it, or else from the beginning. Practice runs at 70% of the tempo, shows where all
@@ -88,9 +98,12 @@ double tap, and the time of a missed beat, is only tested.
   the start, a pause or going back until the next beat.
 - Pausing and resuming leave the cups, the grades and the streaks alone. So do waiting in a pause,
   changing the speed, any other key there but R, T, M and practice's B, and being held up for over
-  a second. The next beat comes at least two seconds after a pause ends.
-- If the program is held up for over a second, and the first thing that it then gets is a key, that
-  key leaves the song paused.
+  150 ms. The next beat comes at least two seconds after a pause ends.
+- A hold-up pauses the song if it's over a second, or if it's over 150 ms and a window closes in it.
+  No other hold-up pauses a real round. If the first thing that the game gets after such a pause is
+  a key, that key leaves the song paused.
+- If a hold-up lasts over the moment of the next beat, and the first thing that the game then gets
+  is the right key, it hits, or the song is paused with that beat still to play.
 
 **The forecast**
 - At any point, on the winning path or off it, the forecast for Pass, Flip or Swap is how the cups
@@ -135,7 +148,8 @@ rule can lose a round that could still be won.
 - The speed's steps, its effect on the tempo, and that it's remembered.
 - The words of the warning and of a lost round's results, and the number of the bar that they name.
 - That a double tap has the same 250 ms at any speed, and never makes a choice in these five songs.
-- That Ctrl-Z pauses, and that all the keys that pile up in a hold-up are dropped.
+- That Ctrl-Z pauses, that a stuck or slow terminal counts as a hold-up, and that all the keys that
+  pile up in a hold-up are dropped if it pauses the song.
 - That the winning choices still win when the other keys are in order, but up to half a second off.
 - How grades and stray keys average into the timing, how a streak grows, the exact tempos and the
   best scores.

@@ -2,11 +2,16 @@
 import random { Rng }
 import ./forecast
 import ./game { Game }
+import ./performance { Performance }
 import ./pour { Score }
 import ./songs { Speed }
 
-// A longer gap between frames means that the program was stopped by a signal, or starved of time.
-const longest_frame = 1s
+// A longer gap between frames is a hold-up: the program was stopped by a signal, starved of time or
+// stuck behind its terminal, and couldn't take keys.
+const longest_frame = 150ms
+
+// After a longer hold-up than this, the player has lost the beat, even if none has gone by.
+const longest_hold_up = 1s
 
 // Long enough to read the keys that piled up in such a gap, and too short to react to a new screen.
 const time_to_wake = 250ms
@@ -70,6 +75,11 @@ pub fn App.pause(edit self) {
 // Returns whether a key that's read now was typed while the program was held up.
 pub fn App.is_waking(self) -> Bool { @woke_at is some(woke) and @clock - woke < time_to_wake }
 
+// Returns whether a gap between frames is more than the song can play through.
+fn is_interruption(gap: Duration, play: Performance) -> Bool {
+  gap > longest_hold_up or (gap > longest_frame and play.misses_beat_in(gap))
+}
+
 // Catches up with `now`, which is how long the program has been running.
 pub fn App.advance_to(edit self, now: Duration) {
   // Neither a pause nor being held up for over 150 ms costs a beat.
@@ -91,11 +101,17 @@ pub fn App.advance_to(edit self, now: Duration) {
       and current.play.time == was.play.time + elapsed
   }
 
+  // A hold-up pauses the song if it's long, or if a window closes in it.
   claim if old @game is some(was)
       and not was.is_paused
       and not was.play.is_over()
-      and elapsed > 1s {
+      and (elapsed > 1s or (elapsed > 150ms and not was.play.can_wait(elapsed))) {
     @is_paused() and @is_waking()
+  }
+
+  // A shorter gap never pauses a real round.
+  claim if old @game is some(was) and not was.is_practice() and elapsed <= 150ms {
+    @is_paused() == was.is_paused
   }
 
   claim if old @game is some(was) {
@@ -106,7 +122,7 @@ pub fn App.advance_to(edit self, now: Duration) {
   claim (old @game is some(was) and not was.is_practice())
     or identical(@best_by_song, old @best_by_song)
 
-  if now - @clock > longest_frame and edit @game is some(held) and held.is_moving() {
+  if edit @game is some(held) and held.is_moving() and is_interruption(now - @clock, held.play) {
     held.pause()
     @woke_at = now
   }

@@ -49,3 +49,16 @@ test "practice ends up as a real try would that played only the beats that weren
     expect practice.play.tally == real.play.tally
   }
 }
+
+test "a long step that misses a losing choice stops there, so that B replays its bar" {
+  var practice = Game.new_practice(songs.all[4], helpers.new_performance(4, 3).round, 100)
+  for _ in 0..31 {
+    practice.attempt(Attempt { offset: 0, trick: :plain, strays: false })
+  }
+
+  practice.advance(practice.play.beat_times[31] + 1100ms - practice.play.time)
+  expect practice.warning() is some(Loss { beat: 31, chosen: none, .. })
+  expect practice.is_paused and practice.play.moves.size == 32
+  practice.go_back()
+  expect practice.play.moves.size == 24 and practice.warning() is none
+}

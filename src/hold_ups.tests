@@ -52,3 +52,25 @@ test "with no hold-up, a choice that's let go is missed, and the song plays on" 
   player.miss()
   expect player.sees("missed") and player.sees("bar 2/4") and not player.sees("P A U S E D")
 }
+
+test "a hold-up pauses the song just if it's over 150 ms, and a window closes in it" {
+  (length, end) = (each(150ms, 151ms, 1s), each(180ms, 181ms))
+  var player = before_choice()
+  player.wait_for_beat(end - length)
+  player.hold_up(length)
+  expect player.sees("P A U S E D") == (length > 150ms and end > 180ms)
+  expect player.sees("missed") == (length == 150ms and end > 180ms)
+}
+
+test "keys are dropped for 250 ms after a short hold-up that pauses the song" {
+  var player = before_choice(is_practice: each(false, true))
+  player.wait_for_beat(-50ms)
+  before = player.game().play
+  player.hold_up(300ms)
+  player.wait(249ms)
+  player.press(each("\r", "\x1b", "r", "m", "t", "b", "-", "f"))
+  expect player.sees("P A U S E D") and player.game().play == before
+  player.wait(1ms)
+  player.press("\r")
+  expect player.sees("get ready")
+}

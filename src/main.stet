@@ -5,6 +5,7 @@ import screen_io { ScreenIo }
 import terminal
 import extra/term_ui as ui
 import ./app { App }
+import ./keyboard { Keyboard }
 import ./view
 
 // A rhythm game: get every cup back to its owner, right side up.
@@ -19,9 +20,11 @@ const time_to_stop = 5s
 fn run_on_screen(edit app: App) -> ui.Ending {
   (ending, received) = terminal.full_screen(time_to_stop, screen => with ScreenIo = screen.io() {
     options = ui.Options { uses_mouse: false, uses_alt: false }
-    ui.run(edit app, options, (edit draft, edit provider) => with ui.View = edit provider {
-      view.show(edit draft)
-    })
+    with Keyboard = keyboard.Timekeeper.new(), ScreenIo = keyboard.Listener {} {
+      ui.run(edit app, options, (edit draft, edit provider) => with ui.View = edit provider {
+        view.show(edit draft, Keyboard.time())
+      })
+    }
   })
 
   // If a signal stopped the program, it exits by that signal once main has returned.

@@ -134,6 +134,11 @@ pub fn Performance.beats_left(self) -> [Beat] { @round.beats[@moves.size..] }
 pub fn Performance.next_beat_time(self) -> Duration? { @beat_times.get(@moves.size) }
 pub fn Performance.is_over(self) -> Bool { @moves.size == @round.beats.size }
 
+// Returns whether the next beat's window closes before this much time has passed.
+pub fn Performance.misses_beat_in(self, elapsed: Duration) -> Bool {
+  @next_beat_time() is some(due) and @time + elapsed - due > timing.window
+}
+
 // Moves the song along. The friends cover for a missed beat, and a missed choice is a plain pass.
 pub fn Performance.advance(edit self, elapsed: Duration) {
   claim @moves.size >= old @moves.size and @moves[..old @moves.size] == old @moves

@@ -336,19 +336,6 @@ test "practice warns just when the model says that the round is lost, for every 
   }
 }
 
-test "a long frame that misses a losing choice stops there, so that B replays its bar" {
-  var player = Player.in_practice(4, seed: 3)
-  player.press("\r+++\r")
-  player.choose([:plain, :plain, :plain])
-  player.perform(7)
-  player.wait_for_beat(100ms)
-  player.session.advance(1s)
-  player.look()
-  expect player.sees("Lost in bar 4: you missed the choice") and player.game().play.moves.size == 32
-  player.press("b")
-  expect player.sees("bar 4/10") and not player.sees("way home")
-}
-
 test "a key that's too late for a losing choice can't dismiss the warning unseen" {
   key = each("\r", "\x1b", "r", "t", "m", "-", "f", "b", "q")
   var player = Player.in_practice(0, seed: 3)

@@ -33,8 +33,10 @@ pub fn Player.in_practice(index: Size, seed: u64 = 1) -> Player {
 }
 
 pub fn Player.look(edit self) {
-  @frame =
-    @session.render((edit provider) => with ui.View = edit provider { view.show(edit @state) })
+  @frame = @session.render((edit provider) => with ui.View = edit provider {
+    view.show(edit @state, ui.elapsed())
+  })
+
   @screen = @frame.text()
 }
 
@@ -46,10 +48,19 @@ pub fn Player.press(edit self, keys: Str) {
 pub fn Player.wait(edit self, time: Duration) {
   var left = time
   while left > 0s {
-    @session.advance(min(left, 500ms))
+    step = min(left, @longest_step())
+    @session.advance(step)
     @look()
-    left -= 500ms
+    left -= step
   }
+}
+
+// Frames are few, to save time. But a long one as a window closes would be taken for a hold-up.
+fn Player.longest_step(self) -> Duration {
+  current = @state.game else return 500ms
+  due = current.play.next_beat_time() else return 500ms
+  if current.is_paused { return 500ms }
+  min(max(due + 180ms - current.play.time, 150ms), 500ms)
 }
 
 // Lets time pass with no frame, as if the program were stopped. It then reads what was typed.

@@ -25,20 +25,21 @@ table action_for(key: Key) -> Action? {
   else                 => none
 }
 
-pub fn show(edit state: App) {
+// `now` is the time up to which the keys have been read.
+pub fn show(edit state: App, now: Duration) {
   ui.intercept_keys(event => {
-    // term_ui goes on to suspend the program, and stops its clock, so no gap between frames shows.
+    // term_ui goes on to suspend the program, and the clock stops, so no gap between frames shows.
     if event is :key(:char('z'), :ctrl) { state.pause() }
 
     :key(key, :plain) = event else return false
-    press_key(edit state, key, ui.elapsed())
+    press_key(edit state, key, now)
     true
   })
 
   ui.with_size((columns, rows) => {
     if state.game is some(current) and current.is_moving() and ui.every("frame", frame_time) {
       if not has_room(columns, rows) { state.pause() }
-      state.advance_to(ui.elapsed())
+      state.advance_to(now)
     }
 
     ui.canvas((edit frame) => draw(edit frame, state))
@@ -77,11 +78,11 @@ fn press_key(edit state: App, key: Key, now: Duration) {
         or (current.is_paused and current.play.stands_as(was.play)))
   }
 
-  // A key that ends a hold-up was typed at the song, so it can't resume, restart or leave it.
+  // If a hold-up pauses the song, the key that ends it can't resume, restart or leave the song.
   claim if old state.game is some(was)
       and not was.is_paused
       and not was.play.is_over()
-      and elapsed > 1s {
+      and (elapsed > 1s or (elapsed > 150ms and not was.play.can_wait(elapsed))) {
     state.game is some(current) and current.is_paused and current.play.stands_as(was.play)
   }
 

@@ -229,7 +229,7 @@ test "a pause hides the table, and leaves the cups and the grades alone" {
     and after.tally == before.tally
 }
 
-test "the game pauses by itself only if it's held up for over a second" {
+test "with no beat due, the game pauses by itself only if it's held up for over a second" {
   (delay, pauses) = each((1s, false), (1001ms, true))
   var player = Player.in_song(0)
   player.session.advance(delay)

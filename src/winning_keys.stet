@@ -12,7 +12,7 @@ const century = 876_000h
 // How long after its beat a key comes.
 pub type Offset = Duration where -180ms <= it <= 180ms
 
-// The time from one frame or key to the next frame. A longer one would pause the game.
+// The time from one frame or key to the next frame. A longer one always pauses the game.
 pub type Gap = Duration where 0s < it <= 1s
 
 // The keys as README.md gives them.
