@@ -1,3 +1,4 @@
+import ./circle { Trick }
 import ./sessions { Player }
 
 test "the menu teaches the rule of thumb with the right keys" {
@@ -23,4 +24,23 @@ test "the song that's highlighted is the one that's played, and its score is sho
   for index in 0..songs.all.size {
     expect (player.reads(51, 17 + index, 5) == "☆ ☆ ☆") == (index == chosen)
   }
+}
+
+test "the menu says that an upside-down cup counts, and when its rule is sure, and hides nothing" {
+  var player = Player.in_song(0)
+  player.perform(32)
+  player.wait(6s)
+  player.press("m")
+  expect player.sees("sends a cup to its owner, even upside down")
+  expect player.sees("This rule is only sure when followed from the first bar.")
+  expect player.sees("First Sip          66-84 bpm   ★ ★ ★  1900")
+  expect songs.all.all(song => player.sees(song.title))
+  expect player.sees("↑↓ choose a song   Enter play   T practice   Q quit")
+}
+
+test "a swap that brings a cup to its owner upside down is the way home" {
+  (trick, is_warned) = each((Trick.swap, false), (Trick.flip, true))
+  var player = Player.in_practice(1, seed: 30)
+  player.choose([trick])
+  expect player.sees("Lost in bar 1") == is_warned
 }
