@@ -30,8 +30,10 @@ friends repeat the tricks in their routines, and the tempo rises with every bar.
 
 The forecast beside the table shows how the cups will end if you only pass after your next choice.
 Green `\A/` is home, yellow is at the wrong seat, and red `/A\` is upside down. **Swap if that
-sends a cup to its owner. If not, flip if your cup would end upside down. Otherwise pass.**
-"Your cup" is the one that you'll be holding, whoever owns it, and the forecast names it.
+sends a cup to its owner, even upside down. If not, flip if your cup would end upside down.
+Otherwise pass.** "Your cup" is the one that you'll be holding, whoever owns it, and the forecast
+names it. This rule is only sure when followed from the first bar. Once you've made another choice,
+it can lose a round that could still be won.
 
 There are five songs. The first points to the right choice, the next two show where each choice
 leads, and the last two leave that to you. Timing earns up to 1,000 points. Each dry lap earns 150,
@@ -134,8 +136,7 @@ double tap, and the time of a missed beat, is only tested.
 
 ## What's checked as the game runs
 On every deal, it's checked that the round has as many beats as its song, and that the rule in bold
-under "How to play" wins if you follow it from the first bar. Once you've made another choice, that
-rule can lose a round that could still be won.
+under "How to play" wins if you follow it from the first bar.
 
 ## What's only tested
 - All that's drawn. The tests read the lane's cue for every beat of every song. They compare the

@@ -14,10 +14,15 @@ const instructions = """
   """
 
 const choices = [
-  (" S ", "swap hands", "if trading your cup for the one on your left sends one home"),
+  (" S ", "swap hands", "if that sends a cup to its owner, even upside down"),
   (" F ", "flip", "if not, and your cup would end upside down"),
   (" P ", "just pass", "otherwise"),
 ]
+
+const notes = """
+  This rule is only sure when followed from the first bar.
+  A swap takes the cup on your left. A forecast shows how the cups will end.
+  """
 
 pub fn draw(edit frame: Frame, state: App) {
   centered(edit frame, 40, 1, "T H E   C U P   C O M E S   A R O U N D", bold(paint.lemon))
@@ -41,7 +46,7 @@ pub fn draw(edit frame: Frame, state: App) {
     frame.put(19, 11 + row, reason, ink(paint.gray))
   }
 
-  frame.put(3, 15, "A forecast of the pour shows how the cups are going to end.", ink(paint.gray))
+  for row, line in notes.lines() { frame.put(3, 14 + row, line, ink(paint.gray)) }
   for index, song in songs.all {
     style = if index == state.selected { badge(paint.lemon) } else { ink(paint.white) }
     tempos = "{song.first_tempo}-{song.last_tempo} bpm"

@@ -5,9 +5,10 @@ import ./sessions { Player }
 
 test "the menu teaches the rule of thumb with the right keys" {
   player = Player.new()
-  expect player.sees("S  swap hands  if trading your cup for the one on your left sends one home")
+  expect player.sees("S  swap hands  if that sends a cup to its owner, even upside down")
   expect player.sees("F  flip        if not, and your cup would end upside down")
   expect player.sees("P  just pass   otherwise")
+  expect player.sees("A swap takes the cup on your left. A forecast shows how the cups will end.")
 }
 
 test "the song that's highlighted is the one that's played, and its score is shown beside it" {
