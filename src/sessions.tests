@@ -55,11 +55,12 @@ pub fn Player.wait(edit self, time: Duration) {
   }
 }
 
-// Frames are few, to save time. But a long one as a window closes would be taken for a hold-up.
+// Frames are few, to save time. But a long one as a window closes, or while a warning is being read,
+// would be taken for a hold-up.
 fn Player.longest_step(self) -> Duration {
   current = @state.game else return 500ms
   due = current.play.next_beat_time() else return 500ms
-  if current.is_paused { return 500ms }
+  if current.is_paused { return if current.warning() is none { 500ms } else { 18ms } }
   min(max(due + 180ms - current.play.time, 150ms), 500ms)
 }
 

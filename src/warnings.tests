@@ -1,0 +1,53 @@
+// The second that practice gives the player to read a warning.
+import ./sessions { Player }
+
+// Returns practice of First Sip just as a losing Pass pauses it.
+fn at_warning() -> Player {
+  var player = Player.in_practice(0, seed: 3)
+  player.choose([:plain])
+  player
+}
+
+test "reaching for pause as a choice slips by doesn't dismiss the warning" {
+  var player = Player.in_practice(0, seed: 3)
+  player.perform(7)
+  player.wait_for_beat(250ms)
+  player.press("\r")
+  expect player.sees("P A U S E D")
+  player.wait(650ms)
+  player.press("\x1b")
+  expect player.sees("Lost in bar 1: you missed the choice, and only Flip kept a way home.")
+  player.wait(500ms)
+  player.press("\r")
+  expect player.sees("get ready")
+
+  // The next pause shows the warning too, but doesn't wait.
+  player.press("\r")
+  player.wait(100ms)
+  expect player.sees("Lost in bar 1")
+  player.press("\r")
+  expect player.sees("get ready")
+}
+
+test "the other keys act on a warning at once" {
+  (key, shown) = each(
+    ("b", "get ready"),
+    ("r", "get ready"),
+    ("t", "get ready"),
+    ("m", "choose a song"),
+    ("-", "60% speed"),
+    ("+", "80% speed"),
+  )
+  var player = at_warning()
+  player.wait(500ms)
+  player.press("\r")
+  expect player.sees("Lost in bar 1: you chose Pass")
+  player.wait(100ms)
+  player.press(key)
+  expect player.sees(shown)
+  if shown == "get ready" {
+    expect player.sees("bar 1/4") and not player.sees("way home")
+    player.press("\r\r")
+    expect player.sees("get ready")
+  }
+}
