@@ -173,3 +173,20 @@ test "no key that comes on its beat misses, whenever and however the terminal is
   if max(length, delay) < 130ms { expect not ended.is_paused }
   if length > 1020ms { expect ended.is_paused }
 }
+
+test "a warning's second doesn't start until a stuck terminal has taken it" {
+  run_as_written()  // If a key were lost, the song would rightly stay paused.
+  set_time_limit(120s)
+  (length, (delay, resumes)) =
+    (each(400ms, 2s), each((-100ms, false), (950ms, false), (1050ms, true)))
+  times = songs.all[0].beat_times(70)
+  Stdin.after(0s, "t")
+  Stdin.after(times[7], "p")
+
+  // The stall starts between the last frame of the song and the warning.
+  Stdin.after(times[7] + length + delay, "\r")
+  Stdin.after(times[7] + length + 1100ms, "q")
+  ended = after_stall(times[7], length).game()
+  expect ended.warning() is some(loss) and loss.chosen == :plain
+  expect ended.is_paused != resumes
+}

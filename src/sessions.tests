@@ -70,6 +70,11 @@ pub fn Player.hold_up(edit self, time: Duration, typed: Str = "") {
   @press(typed)
 }
 
+pub fn Player.resize(edit self, columns: Size, rows: Size) {
+  @session.resize((columns, rows))
+  @look()
+}
+
 pub fn Player.game(self) -> Game { @state.game else panic("no game is under way") }
 
 pub fn Player.wait_for_beat(edit self, offset: Duration = 0s) {

@@ -51,3 +51,49 @@ test "the other keys act on a warning at once" {
     expect player.sees("get ready")
   }
 }
+
+type Tens = Int where 0 <= it <= 120  // of milliseconds
+type Way = wait | hold_up | shrink
+data Step { way: Way, tens: Tens, is_escape: Bool }
+type Steps = List<Step> where it.size <= 8
+
+test "Enter and Esc dismiss a warning only once it has been on the screen for a second" (
+  steps: Steps,
+) {
+  set_time_limit(120s)
+  var player = at_warning(), seen = 0s, is_undisturbed = true
+  for step in steps {
+    (time, key) = (10ms * step.tens, if step.is_escape { "\x1b" } else { "\r" })
+    match step.way {
+      :wait => {
+        player.wait(time)
+        player.press(key)
+        seen += time
+      }
+      :hold_up => {
+        player.hold_up(150ms + 1ms + time, typed: key)
+        if seen < 1s { expect player.sees("Lost in bar 1") }  // The key may have come at its start.
+        seen += 150ms + 1ms + time
+      }
+      :shrink => {
+        player.resize(60, 20)
+        player.wait(time)
+        player.press(key)
+        player.resize(80, 24)
+      }
+    }
+
+    is_undisturbed = is_undisturbed and step.way is :wait
+    if not player.sees("Lost in bar 1") {
+      expect seen >= 1s
+      return
+    }
+
+    // It's seen from the first frame, and no key puts off the end of its second.
+    if is_undisturbed { expect seen < 1s + 18ms }
+  }
+
+  player.wait(1s + 18ms)
+  player.press("\r")
+  expect player.sees("get ready")
+}
