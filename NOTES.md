@@ -30,6 +30,7 @@
     count-in, after a pause until the next beat, or after the last beat.
 16. A key that reaches the game exactly on its beat never misses because of a hold-up or a stuck
     terminal.
+17. Enter and Esc never dismiss a warning that I haven't had a second to read.
 
 ## Other rules
 - The player is one of the six friends, so there are six people and six cups.
@@ -75,6 +76,9 @@
   even end a pause.
 - A losing choice pauses the song once, before any later beat is judged, unless it's the last one.
   The screen says that there's no way home until that choice is undone.
+- A warning's second counts from the first frame after the terminal has taken it, and not while the
+  terminal is too small or after Ctrl-Z. If it ends in a hold-up, Enter and Esc are dropped until
+  250 ms after that, since they may have been typed too soon.
 - If a key is the first thing to come after a losing choice's window closes, it was meant for the
   song, so only B and Q act on the warning.
 - At the results, Enter plays the same round for real. There or in a pause, R restarts practice.

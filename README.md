@@ -55,6 +55,7 @@ the way to it are full, so until then the song plays on, and your keys are judge
 T in the menu practices a new round. T in a pause or at the results practices that same round, from
 the bar that lost it, or else from the beginning. Practice runs at 70% of the tempo, shows where all
 three choices lead, and pauses as soon as a choice loses the round. It never sets a best score.
+At that pause, Enter and Esc do nothing until the warning has been on the screen for a second.
 
 | Key | In practice |
 |-|-|
@@ -120,6 +121,9 @@ double tap, and the time of a missed beat, is only tested.
 - Practice knows of a loss from the choice that brings it until that choice is undone. Whether the
   choice is made or missed, the song pauses with no later beat played, unless it was the last. No
   other beat pauses a song, and none does in a real round.
+- A warning that pauses the song starts with a whole second to be read. That second runs down no
+  faster than the game's clock, and not until the game takes the warning to be drawn. Enter and Esc
+  do nothing while any of it is left. That the warning really is on the screen then is only tested.
 - Going back reaches the start of the bar that holds the last beat played, with the cups, grades,
   stray keys and streaks as they were just after the beat before it. The next beat is at least two
   seconds away. It does nothing in a real round, or with no beat played.
@@ -145,7 +149,8 @@ under "How to play" wins if you follow it from the first bar.
 - That the terminal's keys, clock and size reach the game, the arrows and capitals, the keys that
   pause, retry and work the menu, and winning after a pause.
 - That T, B, R, Enter and the speed keys do their jobs in practice, on just the screens that they
-  should, and that a key can't dismiss a warning that hasn't been drawn.
+  should, and that Enter and Esc work again once a warning's second is over.
+- That the key which finds a losing choice missed can't dismiss the warning, unless it's B or Q.
 - The speed's steps, its effect on the tempo, and that it's remembered.
 - The words of the warning and of a lost round's results, and the number of the bar that they name.
 - That a double tap has the same 250 ms at any speed, and never makes a choice in these five songs.

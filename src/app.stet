@@ -5,16 +5,10 @@ import ./game { Game }
 import ./performance { Performance }
 import ./pour { Score }
 import ./songs { Speed }
-
-// A longer gap between frames is a hold-up: the program was stopped by a signal, starved of time or
-// stuck behind its terminal, and couldn't take keys.
-const longest_frame = 150ms
+import ./timing { longest_frame, time_to_wake }
 
 // After a longer hold-up than this, the player has lost the beat, even if none has gone by.
 const longest_hold_up = 1s
-
-// Long enough to read the keys that piled up in such a gap, and too short to react to a new screen.
-const time_to_wake = 250ms
 
 pub type App {
   rng: Rng,
@@ -68,8 +62,8 @@ pub fn App.earns_next_song(self, score: Score) -> Bool {
 
 pub fn App.is_paused(self) -> Bool { @game is some(current) and current.is_paused }
 
-pub fn App.pause(edit self) {
-  if edit @game is some(current) { current.pause() }
+pub fn App.leave_screen(edit self) {
+  if edit @game is some(current) { current.leave_screen() }
 }
 
 // Returns whether a key that's read now was typed while the program was held up.
@@ -116,6 +110,10 @@ pub fn App.advance_to(edit self, now: Duration) {
 
   claim if old @game is some(was) {
     @game is some(current) and current.is_practice() == was.is_practice()
+  }
+
+  claim if old @game is some(was) and was.is_paused {
+    @game is some(current) and current.is_paused and current.has_read_for(elapsed, was)
   }
 
   // Only a real round sets or changes a best score.

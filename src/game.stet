@@ -5,11 +5,13 @@ import ./performance { Action, Performance, fits }
 import ./pour { Score }
 import ./rounds { Round }
 import ./songs { Help, Song, Speed, bar_size, full_speed }
+import ./timing { longest_frame, time_to_wake }
 
 // The quiet between the last beat and the first pour.
 const suspense = 900ms
 const time_per_pour = 650ms
 const time_to_get_ready = 2s
+const time_to_read = 1s
 
 pub type Phase =
   | song
@@ -32,6 +34,8 @@ pub type Game {
   pub readonly practice: Practice? = none,  // none in a real round
   pub readonly since_move: Duration = 0s,
   pub readonly is_paused: Bool = false,
+  pub readonly unread_for: Duration = 0s,  // how much longer a new warning has to be on the screen
+  pub readonly is_warning_drawn: Bool = false,
   pub shows_answer: Bool = false,
 }
   // While the game is paused, nothing moves a cup or changes the timing.
@@ -40,6 +44,8 @@ pub type Game {
   }
   // Practice always knows whether, and where, the round has been lost.
   claim if @practice is some(practice) { losses.describes(practice.loss, @play) }
+  // The song doesn't go on while a warning still has to be read.
+  claim @is_paused or @unread_for == 0s
   // Practice never turns into a real round.
   claim every method { (@practice is none) == (old @practice is none) }
 
@@ -74,27 +80,42 @@ pub fn Game.speed(self) -> Speed { @practice?.speed else full_speed }
 // Returns the loss that the player has been warned of. A real round gives no warning.
 pub fn Game.warning(self) -> Loss? { (try @practice).loss }
 
+pub fn Game.has_unread_warning(self) -> Bool { @unread_for > 0s }
+
 // Practice shows where each choice leads, in every song.
 pub fn Game.help(self) -> Help {
   if @is_practice() and @song.help is :forecast { :previews } else { @song.help }
 }
 
 // Whether the song has stopped just if practice has a new loss to tell of, and at that very choice.
+// A warning that stops it has all of its second to come.
 pub spec fn Game.warns_in_time(self, earlier: Game) -> Bool {
   if earlier.warning() is none and @warning() is some(loss) {
-    @play.moves.size == loss.beat + 1 and @is_paused == not @play.is_over()
+    @play.moves.size == loss.beat + 1
+      and @is_paused == not @play.is_over()
+      and if @is_paused { @unread_for == 1s and not @is_warning_drawn }
   } else {
     @is_paused == earlier.is_paused
   }
 }
 
+// Whether a warning's second has run down by `elapsed` at most, and only if it had been drawn.
+pub spec fn Game.has_read_for(self, elapsed: Duration, earlier: Game) -> Bool {
+  if earlier.is_warning_drawn and elapsed > 0s {
+    if earlier.unread_for > elapsed { @unread_for == earlier.unread_for - elapsed }
+  } else {
+    @unread_for == earlier.unread_for
+  }
+}
+
 pub fn Game.advance(edit self, elapsed: Duration) {
   claim @warns_in_time(old self)
+  claim if old @is_paused { @has_read_for(elapsed, old self) }
   claim if not old @is_paused and (old @play).can_wait(elapsed) {
     @play.stands_as(old @play) and @play.time == old @play.time + elapsed
   }
 
-  if @is_paused { return }
+  if @is_paused { return @read_warning(elapsed) }
   played = @play.moves.size
   spec earlier = @play
   @play.advance(elapsed)
@@ -102,6 +123,20 @@ pub fn Game.advance(edit self, elapsed: Duration) {
   @since_move = if @play.moves.size > played { 0s } else { @since_move + elapsed }
   if edit @practice is some(practice) and practice.notice_loss(@play, played) is some(loss) {
     @stop_at(loss)
+  }
+}
+
+// The clock stands still until the terminal has taken a frame. So a warning is on the screen by the
+// time that the clock next moves, though perhaps only just.
+fn Game.read_warning(edit self, elapsed: Duration) {
+  if not @has_unread_warning() or elapsed <= 0s { return }
+  if not @is_warning_drawn {
+    @is_warning_drawn = true
+  } else if elapsed < @unread_for {
+    @unread_for -= elapsed
+  } else {
+    // The keys that piled up in a hold-up may have been typed before the second was over.
+    @unread_for = if elapsed > longest_frame { time_to_wake } else { 0s }
   }
 }
 
@@ -136,9 +171,11 @@ fn Game.stop_at(edit self, loss: Loss) {
   claim @play.is_back_at(was, loss.beat + 1) and @play.beat_times == was.beat_times
   claim if was.moves.size == loss.beat + 1 and was.is_just_after_beat() { @play == was }
   claim @practice == old @practice and @is_paused == not @play.is_over()
+  claim if @is_paused { @unread_for == 1s and not @is_warning_drawn }
 
   @play.go_back_to(loss.beat + 1)
   @pause()
+  if @is_paused { (@unread_for, @is_warning_drawn) = (time_to_read, false) }
 }
 
 pub fn Game.pause(edit self) {
@@ -148,11 +185,17 @@ pub fn Game.pause(edit self) {
   @is_paused = not @play.is_over()
 }
 
+// Nobody can play a song, or read a warning, that isn't on the screen.
+pub fn Game.leave_screen(edit self) {
+  @pause()
+  @is_warning_drawn = false
+}
+
 pub fn Game.resume(edit self) {
   claim @play.stands_as(old @play) and not @is_paused
   claim if @play.next_beat_time() is some(due) { @play.time <= due - 2s }
 
-  @is_paused = false
+  (@is_paused, @unread_for, @is_warning_drawn) = (false, 0s, false)
   @play.lead_in(time_to_get_ready)
 }
 

@@ -308,6 +308,7 @@ test "the warning pauses once, and the screen repeats it until that choice is un
   player.choose([:swap])
   expect player.sees("P A U S E D")
   expect player.sees("Lost in bar 1: you chose Swap, and only Flip kept a way home.")
+  player.read_warning()
   player.press("-\r")
   player.choose([:plain])
   expect not player.sees("P A U S E D") and player.sees("There's no way home")
@@ -332,7 +333,10 @@ test "practice warns just when the model says that the round is lost, for every 
     expect player.sees("no way home") == (loss is some((bar, _)) and at >= 8 * bar + 7)
     is_warned = loss is some((bar, _)) and at == 8 * bar + 7 and at < 31
     expect player.sees("P A U S E D") == is_warned and player.sees("Lost in bar") == is_warned
-    if is_warned { player.press("\r") }
+    if is_warned {
+      player.read_warning()
+      player.press("\r")
+    }
   }
 }
 

@@ -55,14 +55,20 @@ pub fn Player.wait(edit self, time: Duration) {
   }
 }
 
-// Frames are few, to save time. But a long one as a window closes, or while a warning is being read,
-// would be taken for a hold-up.
+// Frames are few, to save time. But a long one would be taken for a hold-up as a window closes, or
+// while a warning is being read.
 fn Player.longest_step(self) -> Duration {
   current = @state.game else return 500ms
+  if current.has_unread_warning() {
+    return if current.is_warning_drawn { 150ms } else { 18ms }
+  }
+
   due = current.play.next_beat_time() else return 500ms
-  if current.is_paused { return if current.warning() is none { 500ms } else { 18ms } }
-  min(max(due + 180ms - current.play.time, 150ms), 500ms)
+  if current.is_paused { 500ms } else { min(max(due + 180ms - current.play.time, 150ms), 500ms) }
 }
+
+// Waits for the first frame with a new warning on it, and then for its second.
+pub fn Player.read_warning(edit self) { @wait(18ms + 1s) }
 
 // Lets time pass with no frame, as if the program were stopped. It then reads what was typed.
 pub fn Player.hold_up(edit self, time: Duration, typed: Str = "") {

@@ -29,7 +29,7 @@ table action_for(key: Key) -> Action? {
 pub fn show(edit state: App, now: Duration) {
   ui.intercept_keys(event => {
     // term_ui goes on to suspend the program, and the clock stops, so no gap between frames shows.
-    if event is :key(:char('z'), :ctrl) { state.pause() }
+    if event is :key(:char('z'), :ctrl) { state.leave_screen() }
 
     :key(key, :plain) = event else return false
     press_key(edit state, key, now)
@@ -37,8 +37,11 @@ pub fn show(edit state: App, now: Duration) {
   })
 
   ui.with_size((columns, rows) => {
-    if state.game is some(current) and current.is_moving() and ui.every("frame", frame_time) {
-      if not has_room(columns, rows) { state.pause() }
+    // This doesn't wait for a frame, since a key moves the clock too.
+    if not has_room(columns, rows) { state.leave_screen() }
+    if state.game is some(current)
+        and (current.is_moving() or current.has_unread_warning())
+        and ui.every("frame", frame_time) {
       state.advance_to(now)
     }
 
@@ -86,6 +89,17 @@ fn press_key(edit state: App, key: Key, now: Duration) {
     state.game is some(current) and current.is_paused and current.play.stands_as(was.play)
   }
 
+  // Enter and Esc leave a warning up until it has been drawn, and the rest of its second has
+  // passed.
+  claim if old state.game is some(was)
+      and was.has_unread_warning()
+      and (not was.is_warning_drawn or elapsed < was.unread_for)
+      and key is :enter | :escape {
+    state.game is some(current)
+      and current.has_unread_warning()
+      and current.has_read_for(elapsed, was)
+  }
+
   // No key in practice sets or changes a best score, or carries a beat over into a real round.
   claim if old state.game is some(was) and was.is_practice() {
     identical(state.best_by_song, old state.best_by_song) and is_practice_or_unplayed(state.game)
@@ -120,6 +134,10 @@ fn handle_key(edit state: App, key: Key) {
   }
 
   claim state.clock == old state.clock and identical(state.best_by_song, old state.best_by_song)
+  claim if old state.game is some(was) and was.has_unread_warning() and key is :enter | :escape {
+    state.game == old state.game
+  }
+
   claim if (old state).is_paused() and (old state).is_waking() { state.game == old state.game }
   claim if old state.game is some(was) and was.is_practice() { is_practice_or_unplayed(state.game) }
   claim if old state.game is some(was)
@@ -142,7 +160,7 @@ fn handle_key(edit state: App, key: Key) {
     :song | :paused | :results(_) if key is :char('b') => current.go_back()
     :song if key is :escape | :enter => current.pause()
     :song => if action_for(key) is some(action) { current.press(action) }
-    :paused if key is :escape | :enter => current.resume()
+    :paused if key is :escape | :enter => if not current.has_unread_warning() { current.resume() }
     :paused if key is :char('-') => state.change_speed(-speed_step)
     :paused if key is :char('+' | '=') => state.change_speed(speed_step)
     :paused => handle_leaving_key(edit state, key)

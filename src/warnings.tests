@@ -52,6 +52,18 @@ test "the other keys act on a warning at once" {
   }
 }
 
+test "a warning can be read during a hold-up, but not from the shell" {
+  is_suspended = each(false, true)
+  var player = at_warning()
+  player.wait(100ms)
+  if is_suspended { player.press("\x1a") }
+  player.hold_up(2s, typed: "\r")
+  expect player.sees("Lost in bar 1")
+  player.wait(250ms)
+  player.press("\r")
+  expect player.sees("Lost in bar 1") == is_suspended
+}
+
 type Tens = Int where 0 <= it <= 120  // of milliseconds
 type Way = wait | hold_up | shrink
 data Step { way: Way, tens: Tens, is_escape: Bool }
@@ -93,7 +105,7 @@ test "Enter and Esc dismiss a warning only once it has been on the screen for a 
     if is_undisturbed { expect seen < 1s + 18ms }
   }
 
-  player.wait(1s + 18ms)
+  player.read_warning()
   player.press("\r")
   expect player.sees("get ready")
 }
