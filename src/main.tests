@@ -109,18 +109,19 @@ Stall is Stdout {
   }
 }
 
-// Runs the game, with a stall, until it reads a Q. Returns a player who can go on from there.
-fn after_stall(from: Duration, length: Duration, delay: Duration = 0s) -> Player {
+// Runs the game until it reads a Q, and returns a player who can go on from there.
+fn after_keys() -> Player {
   var state = App.new(3)
-  start = Clock.monotonic() + from
-  with Stdout = Stall { from: start, until: start + length, delay } {
-    _ = run_on_screen(edit state)
-  }
-
+  _ = run_on_screen(edit state)
   var player = Player { state, session: ui.Session.new((80, 24)) }
   player.session.advance(state.clock)
   player.look()
   player
+}
+
+fn after_stall(from: Duration, length: Duration, delay: Duration = 0s) -> Player {
+  start = Clock.monotonic() + from
+  with Stdout = Stall { from: start, until: start + length, delay } { after_keys() }
 }
 
 test "a terminal that stops taking output costs no beat, and makes no key a stray" {
@@ -189,4 +190,47 @@ test "a warning's second doesn't start until a stuck terminal has taken it" {
   ended = after_stall(times[7], length).game()
   expect ended.warning() is some(loss) and loss.chosen == :plain
   expect ended.is_paused != resumes
+}
+
+// Types First Sip's first seven beats, and returns when its first choice is due.
+fn type_up_to_choice(start_key: Str, speed: songs.Speed) -> Duration {
+  times = songs.all[0].beat_times(speed)
+  Stdin.after(0s, start_key)
+  for at in 0..7 { Stdin.after(times[at], winning_keys[at..at + 1]) }
+  times[7]
+}
+
+test "Esc keeps a choice that's still open, as Enter does" {
+  run_as_written()  // If a key were lost, the round would rightly be lost too.
+  set_time_limit(120s)
+  due = type_up_to_choice("\r", 100)
+  Stdin.after(due + 150ms, each("\r", "\x1b"))
+  Stdin.after(due + 1s, "q")
+  var player = after_keys()
+  expect player.sees("P A U S E D") and player.sees("bar 1/4") and player.sees("streak 7")
+  player.press("\r")
+  player.perform(25)
+  player.wait(6s)
+  expect player.sees("1900")
+}
+
+test "Esc on a choice that's still open brings no warning in practice" {
+  run_as_written()  // If a key were lost, the round would rightly be lost too.
+  set_time_limit(120s)
+  due = type_up_to_choice("t", 70)
+  Stdin.after(due + 150ms, "\x1b")
+  Stdin.after(due + 1150ms, "q")
+  player = after_keys()
+  expect player.sees("P A U S E D") and player.sees("streak 7") and not player.sees("way home")
+}
+
+test "an arrow that comes in two pieces makes a choice, and doesn't pause" {
+  run_as_written()  // If a key were lost, the round would rightly be lost too.
+  set_time_limit(120s)
+  due = type_up_to_choice("\r", 100)
+  Stdin.after(due, "\x1b")
+  Stdin.after(due + 20ms, "[A")
+  Stdin.after(due + 300ms, "q")
+  ended = after_keys().game()
+  expect not ended.is_paused and ended.play.tally.streak == 8 and ended.play.moves[7].trick is :flip
 }
