@@ -6,6 +6,7 @@ import tasks
 import unix { FakeTerminal }
 import ./sessions { Player }
 import ./songs
+import ./timing { Grade }
 
 with Env = FakeEnv.new(),
   Log = FakeLog.new(),
@@ -233,4 +234,35 @@ test "an arrow that comes in two pieces makes a choice, and doesn't pause" {
   Stdin.after(due + 300ms, "q")
   ended = after_keys().game()
   expect not ended.is_paused and ended.play.tally.streak == 8 and ended.play.moves[7].trick is :flip
+}
+
+type Lateness = Int where 100 <= it <= 220  // in milliseconds
+type Lag = Int where 0 <= it < 50           // in milliseconds
+
+test "any key counts from its first byte, whatever follows it" (
+  lateness: Lateness,
+  lag: Lag,
+  choice: u8,
+) {
+  run_as_written()  // If a byte were lost, it would rightly be another key.
+  set_time_limit(120s)
+  sim.set_max_delay(0ms)
+  keys = [("\r", ""), ("\x1b", ""), ("\x1b", "f"), ("\x1b", "[A"), ("\x1b", "OA"), ("f", "")]
+  (first, rest) = keys[choice % keys.size]
+  due = songs.all[4].beat_times()[0]  // a flip
+  Stdin.after(0s, "\x1b[A\r")
+  Stdin.after(due + 1ms * lateness, first)
+  if not rest.is_empty() { Stdin.after(due + 1ms * (lateness + lag), rest) }
+  Stdin.after(due + 400ms, "q")
+  ended = after_keys().game()
+  is_flip = first == "f" or rest.ends_with("A")
+  expect ended.is_paused != is_flip
+  expected: List<Grade> = match (is_flip, lateness) {
+    (_, 181..=220) => [:missed]
+    (false, _) => []
+    (true, 100..=120) => [:good]
+    (true, _) => [:late]
+  }
+
+  expect ended.play.tally.grades == expected
 }
