@@ -50,6 +50,8 @@
 - A repeat that lands in the next beat's window hits that beat if it's a right key for it, and the
   250 ms start again. Otherwise it's forgiven, and that beat stays open.
 - A miss, a wrong key or a stray key ends the streak, and hides the forecast until the next hit.
+- Esc takes 50 ms to tell from an arrow. The song waits meanwhile, and either key counts from its
+  first byte, as does any other key that comes within those 50 ms.
 - A pause hides the table, and the next beat comes at least two seconds after it ends.
 - Pausing is free, even to think before a choice or to retake a late beat, and can't cost a star.
 - A song pauses by itself at Ctrl-Z, or if the terminal is too small.

@@ -148,6 +148,7 @@ under "How to play" wins if you follow it from the first bar.
   for losing choices as well as winning ones.
 - That the terminal's keys, clock and size reach the game, the arrows and capitals, the keys that
   pause, retry and work the menu, and winning after a pause.
+- That Esc counts from when it's pressed, as Enter does, and that an arrow can come in two pieces.
 - That T, B, R, Enter and the speed keys do their jobs in practice, on just the screens that they
   should, and that Enter and Esc work again once a warning's second is over.
 - That the key which finds a losing choice missed can't dismiss the warning, unless it's B or Q.
