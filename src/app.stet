@@ -103,8 +103,10 @@ pub fn App.advance_to(edit self, now: Duration) {
     @is_paused() and @is_waking()
   }
 
-  // A shorter gap never pauses a real round.
-  claim if old @game is some(was) and not was.is_practice() and elapsed <= 150ms {
+  // A shorter gap never pauses a real round, and nor does any gap after its last beat.
+  claim if old @game is some(was)
+      and not was.is_practice()
+      and (elapsed <= 150ms or was.play.is_over()) {
     @is_paused() == was.is_paused
   }
 
@@ -112,6 +114,7 @@ pub fn App.advance_to(edit self, now: Duration) {
     @game is some(current) and current.is_practice() == was.is_practice()
   }
 
+  // A warning's second takes at least that long.
   claim if old @game is some(was) and was.is_paused {
     @game is some(current) and current.is_paused and current.has_read_for(elapsed, was)
   }

@@ -45,7 +45,7 @@ pub type Game {
   // Practice always knows whether, and where, the round has been lost.
   claim if @practice is some(practice) { losses.describes(practice.loss, @play) }
   // The song doesn't go on while a warning still has to be read.
-  claim @is_paused or @unread_for == 0s
+  claim @unread_for == 0s or (@is_paused and not @play.is_over())
   // Practice never turns into a real round.
   claim every method { (@practice is none) == (old @practice is none) }
 
@@ -187,6 +187,8 @@ pub fn Game.pause(edit self) {
 
 // Nobody can play a song, or read a warning, that isn't on the screen.
 pub fn Game.leave_screen(edit self) {
+  claim @unread_for == old @unread_for and not @is_warning_drawn
+
   @pause()
   @is_warning_drawn = false
 }

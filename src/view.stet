@@ -126,6 +126,7 @@ fn handle_key(edit state: App, key: Key) {
       and key is not :char('r' | 't' | 'm')
       and not (was.is_practice() and key is :char('b')) {
     state.game is some(now)
+      and now.unread_for >= was.unread_for
       and if was.is_practice() and key is :char('-' | '+' | '=') {
         now.play.is_retimed_from(was.play)
       } else {
