@@ -1,10 +1,11 @@
 # Notes
 
 ## Open questions
-- Should a double tap be forgiven even when it's the right key for the next beat, and is within that
-  beat's window? Rule 8 says that it hits that beat, so for now it does, as an early hit. It can
-  happen from about 100 bpm, where two beats in a row take the same key. Forgiving it would ignore
-  the key of a player who's late for one beat and early for the next.
+- Should rule 16 cover an extra key that's typed in a hold-up which plays on? That key is judged
+  when the hold-up ends. If that's in the next beat's window, it can settle the beat, even a choice,
+  ahead of the right key. The game can't tell when it was typed, so for now rule 8's exception
+  applies. Pausing whenever a hold-up ends in a window with keys waiting would close the gap, but
+  the ticket says that such a hold-up plays on.
 
 ## Rules that must always hold
 1. No cup is ever lost or duplicated.
@@ -78,9 +79,10 @@
   even end a pause.
 - A losing choice pauses the song once, before any later beat is judged, unless it's the last one.
   The screen says that there's no way home until that choice is undone.
-- A warning's second counts from the first frame after the terminal has taken it, and not while the
-  terminal is too small or after Ctrl-Z. If it ends in a hold-up, Enter and Esc are dropped until
-  250 ms after that, since they may have been typed too soon.
+- A warning's second counts from the first frame after the terminal has taken it. That's 18 ms
+  later, or up to 120 ms if an Esc comes at that very moment. It stops while the terminal is too
+  small or the game is suspended. If it ends in a hold-up, Enter and Esc are dropped until 250 ms
+  after that, since they may have been typed too soon.
 - If a key is the first thing to come after a losing choice's window closes, it was meant for the
   song, so only B and Q act on the warning.
 - At the results, Enter plays the same round for real. There or in a pause, R restarts practice.
