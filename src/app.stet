@@ -7,7 +7,7 @@ import ./pour { Score }
 import ./songs { Speed }
 import ./timing { longest_frame, time_to_wake }
 
-// After a longer hold-up than this, the player has lost the beat, even if none has gone by.
+// A longer hold-up than this throws the player off the rhythm, even if no beat goes by in it.
 const longest_hold_up = 1s
 
 pub type App {
