@@ -1,12 +1,5 @@
 # Notes
 
-## Open questions
-- Should rule 16 cover an extra key that's typed in a hold-up which plays on? That key is judged
-  when the hold-up ends. If that's in the next beat's window, it can settle the beat, even a choice,
-  ahead of the right key. The game can't tell when it was typed, so for now rule 8's exception
-  applies. Pausing whenever a hold-up ends in a window with keys waiting would close the gap, but
-  the ticket says that such a hold-up plays on.
-
 ## Rules that must always hold
 1. No cup is ever lost or duplicated.
 2. A cup's direction follows exactly from the flips that it has received.
@@ -30,7 +23,8 @@
 15. Every other stray key adds a zero to my timing and ends my streak, unless it comes during the
     count-in, after a pause until the next beat, or after the last beat.
 16. A key that reaches the game exactly on its beat never misses because of a hold-up or a stuck
-    terminal.
+    terminal, unless another key settled that beat first. An extra key that's typed in a hold-up
+    which plays on can do so, since it's judged when the hold-up ends.
 17. Enter and Esc never dismiss a warning that I haven't had a second to read.
 
 ## Other rules

@@ -45,7 +45,8 @@ home.
 If the game can't take your keys for over 150 ms, because it's held up or its terminal is stuck, and
 a beat's window closes in that time, the song pauses with that beat still to play. A hold-up of over
 a second always pauses. Either way, the keys that you typed meanwhile are dropped. Any other hold-up
-plays on, and its keys count from when it ends.
+plays on, and its keys count from when it ends. So an extra key that you type in it can settle the
+next beat, even a choice, ahead of the right key.
 
 So a very slow terminal may pause often. Keys that are delayed before they reach the game, as on a
 bad connection, count as late. And the game can't tell that a terminal is stuck until the buffers on
