@@ -7,7 +7,7 @@ fn App.finish(edit self, wants_to_win: Bool, offset: Duration) {
   for at, beat in round.beats {
     move = if wants_to_win { round.winning_moves[at] } else { beat.move(:plain) }
     current.advance(current.play.beat_times[at] + offset - current.play.time)
-    current.press(helpers.action_for(beat, move))
+    current.press(helpers.action_to_make(beat, move))
   }
 
   @advance_to(@clock + 10s)

@@ -28,7 +28,7 @@ test "a song in which every key comes twice is still perfect" {
     tap(edit player, 80ms, "{key}")
   }
 
-  player.wait(6s)
+  player.wait_out_pour()
   expect player.sees("★ ★ ★") and player.sees("1900") and player.sees("32 of 32")
 }
 

@@ -12,7 +12,10 @@ fn Game.attempt(edit self, attempt: Attempt) {
   if @is_paused { @resume() }
   beat = @play.beats_left()[0]
   @advance(@play.beat_times[@play.moves.size] + 1ms * (attempt.offset else 181) - @play.time)
-  if attempt.offset is not none { @press(helpers.action_for(beat, beat.move(attempt.trick))) }
+  if attempt.offset is not none {
+    @press(helpers.action_to_make(beat, beat.move(attempt.trick)))
+  }
+
   if attempt.strays and not @is_paused {
     @press(if beat is :choice { :clap } else { :swap })
   }

@@ -12,7 +12,7 @@ pub fn new_performance(song: Size, seed: Int) -> Performance {
 }
 
 // Returns the action that makes this move on this beat.
-pub fn action_for(beat: Beat, move: Move) -> Action {
+pub fn action_to_make(beat: Beat, move: Move) -> Action {
   name = if beat is :choice and move.trick is not :plain { move.trick.name } else { move.step.name }
   Action.from_name(name) else panic("every step and trick has an action of its name")
 }
@@ -22,11 +22,12 @@ pub fn perform(edit play: Performance, moves: [Move], offset: Duration = 0s) {
   for move in moves {
     at = play.moves.size
     play.advance(play.beat_times[at] + offset - play.time)
-    play.press(action_for(play.round.beats[at], move))
+    play.press(action_to_make(play.round.beats[at], move))
   }
 }
 
-pub table key_for(action: Action) -> Str {
+// What the player types for an action.
+pub table keystroke(action: Action) -> Str {
   :clap => " "
   :flip => "f"
   :pass => "p"

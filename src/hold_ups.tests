@@ -17,7 +17,7 @@ test "a hold-up over a choice pauses the song with that choice still to play" {
   player.wait(500ms)
   player.press("\r")
   player.perform(25)
-  player.wait(6s)
+  player.wait_out_pour()
   expect player.sees("★ ★ ★") and player.sees("1900")
 }
 
@@ -43,7 +43,7 @@ test "a hold-up between beats doesn't pause the song" {
   player.hold_up(300ms)
   expect not player.sees("P A U S E D")
   player.perform(31)
-  player.wait(6s)
+  player.wait_out_pour()
   expect player.sees("1900")
 }
 

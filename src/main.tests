@@ -114,10 +114,7 @@ Stall is Stdout {
 fn after_keys() -> Player {
   var state = App.new(3)
   _ = run_on_screen(edit state)
-  var player = Player { state, session: ui.Session.new((80, 24)) }
-  player.session.advance(state.clock)
-  player.look()
-  player
+  Player.taking_over(state)
 }
 
 fn after_stall(from: Duration, length: Duration, delay: Duration = 0s) -> Player {
@@ -143,7 +140,7 @@ test "a terminal that stops taking output costs no beat, and makes no key a stra
   player.wait(500ms)
   if player.sees("P A U S E D") { player.press("\r") }
   player.perform(32 - tally.grades.size)
-  player.wait(6s)
+  player.wait_out_pour()
   expect player.sees("★ ★ ★") and player.sees("32 of 32")
 }
 
@@ -211,7 +208,7 @@ test "Esc keeps a choice that's still open, as Enter does" {
   expect player.sees("P A U S E D") and player.sees("bar 1/4") and player.sees("streak 7")
   player.press("\r")
   player.perform(25)
-  player.wait(6s)
+  player.wait_out_pour()
   expect player.sees("1900")
 }
 

@@ -32,7 +32,7 @@ test "the song that's highlighted is the one that's played, and its score is sho
 test "the menu says that an upside-down cup counts, and when its rule is sure, and hides nothing" {
   var player = Player.in_song(0)
   player.perform(32)
-  player.wait(6s)
+  player.wait_out_pour()
   player.press("m")
   expect player.sees("sends a cup to its owner, even upside down")
   expect player.sees("This rule is only sure when followed from the first bar.")

@@ -85,7 +85,7 @@ test "a clap that's late enough to land on the choice after it doesn't spoil the
     play.advance(play.beat_times[clap] + lateness - play.time)
     play.press(:clap)
     play.advance(play.beat_times[clap + 1] - play.time)
-    play.press(helpers.action_for(:choice, moves[clap + 1]))
+    play.press(helpers.action_to_make(:choice, moves[clap + 1]))
   }
 
   expect play.circle.is_home()
@@ -99,7 +99,7 @@ test "a player who lags on the other beats, but makes each choice on time, wins"
   round = play.round
   for at, beat in round.beats {
     play.advance(play.beat_times[at] + (if beat is :choice { 0s } else { lag }) - play.time)
-    play.press(helpers.action_for(beat, round.winning_moves[at]))
+    play.press(helpers.action_to_make(beat, round.winning_moves[at]))
   }
 
   expect play.circle.is_home()
@@ -131,7 +131,7 @@ test "the winning choices win, however the keys for the other beats are timed" (
 
     play.advance(max(time - play.time, 0s))
     for _ in 0..presses {
-      play.press(helpers.action_for(beat, round.winning_moves[at]))
+      play.press(helpers.action_to_make(beat, round.winning_moves[at]))
     }
   }
 
@@ -148,7 +148,7 @@ test "a flurry of keys is judged as a plain model of the rules says" (taps: List
   var play = new_performance(song, 1)
   perform(edit play, copy play.round.winning_moves[..first])
   var settled_by = Map<Int, (Action, Duration, Bool)>(), strays = 0
-  last_key = helpers.action_for(play.round.beats[first - 1], play.moves[first - 1])
+  last_key = helpers.action_to_make(play.round.beats[first - 1], play.moves[first - 1])
   settled_by[first - 1] = (last_key, play.time, true)
   for Tap { action, delay } in taps {
     play.advance(10ms * delay)
@@ -180,7 +180,7 @@ test "no double tap makes a choice, in any song, however late the hit and its re
   var play = new_performance(each(0..songs.all.size), 1)
   round = play.round
   for at, beat in round.beats {
-    action = helpers.action_for(beat, round.winning_moves[at])
+    action = helpers.action_to_make(beat, round.winning_moves[at])
     offset = if at % 8 == 6 { 180ms } else { 0s }
     play.advance(play.beat_times[at] + offset - play.time)
     play.press(action)

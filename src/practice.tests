@@ -53,7 +53,7 @@ test "a win in practice sets no best score, but Enter then plays the round for r
   expect player.game().play.round == round and beat_ms(player) == 909
   expect player.sees("bar 1/4") and not player.sees("PRACTICE")
   player.choose([:flip, :plain, :swap, :plain])
-  player.wait(6s)
+  player.wait_out_pour()
   player.press("m")
   expect player.reads(51, 17, 11) == "★ ★ ★  1900"
 }
@@ -63,10 +63,10 @@ test "a better score in practice doesn't replace a real one" {
   player.perform(1)
   player.press("s")
   player.perform(31)
-  player.wait(6s)
+  player.wait_out_pour()
   player.press("t")
   player.perform(32)
-  player.wait(6s)
+  player.wait_out_pour()
   expect player.sees("1900")
   player.press("m")
   expect player.reads(51, 17, 11) == "★ ★ ★  1860"
@@ -80,7 +80,7 @@ test "T or R in a pause or at the results starts a round that isn't lost from th
     player.press("\r")
   } else {
     player.perform(23)
-    player.wait(6s)
+    player.wait_out_pour()
   }
 
   player.press(key)
@@ -162,7 +162,7 @@ test "the speed keys do nothing in a real round, or outside a pause" {
   player.perform(1)
   player.press(key)
   player.perform(31)
-  player.wait(6s)
+  player.wait_out_pour()
   player.press("{key}r")
   expect player.sees("PRACTICE at 70% speed")
 }
@@ -174,7 +174,7 @@ test "at any speed, a key is judged by the same windows, and is never within rea
   for offset in [60ms, -61ms, 120ms, -121ms, 180ms, 181ms] {
     player.wait_for_beat(offset)
     beat = player.game().play.beats_left()[0]
-    player.press(helpers.key_for(helpers.action_for(beat, beat.move(:plain))))
+    player.press(helpers.keystroke(helpers.action_to_make(beat, beat.move(:plain))))
   }
 
   expect player.game().play.tally.grades == [:perfect, :good, :good, :early, :late, :missed]
@@ -242,7 +242,7 @@ test "B replays the last bar from before the pour or from the results, but not f
   player.press("b")
   expect player.sees("bar 4/4") and player.sees("streak 24")
   player.choose([:swap])
-  player.wait(6s)
+  player.wait_out_pour()
   expect player.sees("Every cup came home!") and player.sees("1900")
   expect not player.sees("way home")
 }
@@ -261,13 +261,13 @@ test "B does nothing in a real round" {
 test "T starts a lost round at the bar that lost it, and its win leaves the real score" {
   var player = Player.in_song(4, seed: 3)
   player.choose(List.filled(10, Trick.plain))
-  player.wait(6s)
+  player.wait_out_pour()
   real_score = player.reads(71, 14, 4)
   player.press("t")
   expect player.sees("bar 4/10") and player.sees("streak 24") and player.sees("87 bpm")
   expect [13, 14, 15].map(row => player.reads(49, row, 4)) == ["Pass", "Flip", "Swap"]
   player.choose([:swap, :swap, :swap, :plain, :swap, :flip, :plain])
-  player.wait(6s)
+  player.wait_out_pour()
   expect player.sees("Every cup came home!") and player.sees("1900")
   player.press("m")
   expect player.reads(51, 21, 11) == "☆ ☆ ☆  {real_score}"
@@ -299,7 +299,7 @@ test "leaving the dealt answer isn't a loss while another way remains" {
   expect player.sees("Lost in bar 3: you chose Pass, and only Swap kept a way home.")
   player.press("b")
   player.choose([:swap, :flip, :flip])
-  player.wait(6s)
+  player.wait_out_pour()
   expect player.sees("Every cup came home!") and player.sees("1900") and player.sees("40 of 40")
 }
 
@@ -345,11 +345,10 @@ test "a key that's too late for a losing choice can't dismiss the warning unseen
   var player = Player.in_practice(0, seed: 3)
   player.perform(7)
   player.wait_for_beat(175ms)
-  player.session.advance(10ms)
-  player.press(key)
+  player.hold_up(10ms, typed: key)
   match key {
     "b" => { expect player.sees("bar 1/4") and player.sees("get ready") }
-    "q" => { expect player.session.has_quit() }
+    "q" => { expect player.has_quit() }
     else => {
       expect player.sees("Lost in bar 1: you missed the choice") and player.sees("70% speed")
     }

@@ -27,7 +27,7 @@ test "the results are right for every way to choose in a round of the first song
   home = circle.seats.count(seat => cups[seat] == model.initials[seat])
   pour_points = 150 * home + 75 * (dry - home)
   player.choose(chosen)
-  player.wait(6s)
+  player.wait_out_pour()
 
   expect panel_row(player, 4) == match (home, dry) {
     (6, _) => "Every cup came home!"
@@ -57,7 +57,7 @@ test "the results of a win show what its slips cost" {
   player.perform(20)
   player.press(" ".repeat(strays))
   player.perform(12)
-  player.wait(6s)
+  player.wait_out_pour()
   expect panel_row(player, 6) == stars
   expect panel_row(player, 10) == "Best streak 20 of 32"
   expect panel_row(player, 13) == "Timing points {points}"
@@ -72,7 +72,7 @@ test "the answer that a lost round shows wins the next try" {
   answer = player.reads(15, 20, 65).replace("Pass", "plain").lower_ascii()
   player.press("r")
   player.choose(answer.words().filter_map(word => Trick.from_name(word)))
-  player.wait(6s)
+  player.wait_out_pour()
   expect player.sees("Every cup came home!")
 }
 
@@ -86,13 +86,13 @@ test "a real round says nothing of a loss until its results, which name a missed
     player.hit(:plain)
   }
 
-  player.wait(6s)
+  player.wait_out_pour()
   expect player.sees("Lost in bar 1: you missed the choice, and Flip or Swap kept a way home.")
 }
 
 test "the results of the longest song name the bar that lost it" {
   var player = Player.in_song(4, seed: 3)
   player.choose(List.filled(10, Trick.plain))
-  player.wait(6s)
+  player.wait_out_pour()
   expect player.sees("Lost in bar 4: you chose Pass, and only Swap kept a way home.")
 }

@@ -7,15 +7,18 @@ import ./game { Game }
 import ./helpers
 import ./view
 
-pub data Player {
+pub type Player {
   state: App,
   session: ui.Session,
   frame: Frame = Frame.new((0, 0)),
-  screen: Text = "",
+  pub readonly screen: Text = "",
 }
 
-pub fn Player.new(seed: u64 = 1) -> Player {
-  var player = Player { state: App.new(seed), session: ui.Session.new((80, 24)) }
+pub fn Player.new(seed: u64 = 1) -> Player { Player.taking_over(App.new(seed)) }
+
+pub fn Player.taking_over(take state: App) -> Player {
+  var player = Player { state, session: ui.Session.new((80, 24)) }
+  player.session.advance(player.state.clock)
   player.look()
   player
 }
@@ -32,7 +35,7 @@ pub fn Player.in_practice(index: Size, seed: u64 = 1) -> Player {
   player
 }
 
-pub fn Player.look(edit self) {
+fn Player.look(edit self) {
   @frame = @session.render((edit provider) => with ui.View = edit provider {
     view.show(edit @state, ui.elapsed())
   })
@@ -70,6 +73,9 @@ fn Player.longest_step(self) -> Duration {
 // Waits for the first frame with a new warning on it, and then for its second.
 pub fn Player.read_warning(edit self) { @wait(18ms + 1s) }
 
+// Waits from a song's last beat until its results are up.
+pub fn Player.wait_out_pour(edit self) { @wait(6s) }
+
 // Lets time pass with no frame, as if the program were stopped. It then reads what was typed.
 pub fn Player.hold_up(edit self, time: Duration, typed: Str = "") {
   @session.advance(time)
@@ -81,6 +87,7 @@ pub fn Player.resize(edit self, columns: Size, rows: Size) {
   @look()
 }
 
+pub fn Player.has_quit(self) -> Bool { @session.has_quit() }
 pub fn Player.game(self) -> Game { @state.game else panic("no game is under way") }
 
 pub fn Player.wait_for_beat(edit self, offset: Duration = 0s) {
@@ -99,7 +106,7 @@ pub fn Player.perform(edit self, count: Size) {
 pub fn Player.hit(edit self, trick: Trick) {
   beat = @game().play.beats_left()[0]
   @wait_for_beat()
-  @press(helpers.key_for(helpers.action_for(beat, beat.move(trick))))
+  @press(helpers.keystroke(helpers.action_to_make(beat, beat.move(trick))))
 }
 
 // Plays the next bars on time, with these choices.

@@ -34,8 +34,7 @@ test "a key is judged by its own time, even between frames" {
   var player = Player.in_song(0)
   player.wait_for_beat()
   player.wait(60ms)
-  player.session.advance(1ms)
-  player.press(" ")
+  player.hold_up(1ms, typed: " ")
   expect player.game().play.tally.grades == [:good]
 }
 
@@ -51,8 +50,7 @@ test "arrows and capitals make choices too" {
 test "a small terminal gets a message in place of half a game" {
   (columns, rows) = (each(30, 79, 80, 201), each(2, 23, 24, 61))
   var player = Player.in_song(0)
-  player.session.resize((columns, rows))
-  player.look()
+  player.resize(columns, rows)
   expect player.sees("enlarge") == (columns < 80 or rows < 24)
 }
 
@@ -135,7 +133,7 @@ test "each win leads to the next song, and the menu keeps the scores" {
   for song in songs.all {
     expect player.sees(song.title)
     player.perform(song.beat_count())
-    player.wait(6s)
+    player.wait_out_pour()
     expect player.sees("Every cup came home!") and player.screen.count("yum!") == 6
     player.press("\r")
   }
@@ -180,22 +178,19 @@ test "no kind of pause costs a beat or the round" {
   match each(0..4) {
     0 => player.press("\r")
     1 => player.press("\x1b")
-    2 => player.session.advance(1m)  // as after SIGSTOP
-    else => {
-      player.session.resize((60, 20))
-      player.look()  // The real loop redraws at a resize, which is when the view learns its size.
-    }
+    2 => player.hold_up(1m)  // as after SIGSTOP
+    else => player.resize(60, 20)
   }
 
   player.wait(5s)
-  player.session.resize((80, 24))
+  player.resize(80, 24)
   player.press("s")
   expect player.sees("P A U S E D")
   player.press("\r ")
   play = player.game().play
   expect player.sees("get ready") and play.next_beat_time() == play.time + 2s
   player.perform(25)
-  player.wait(6s)
+  player.wait_out_pour()
   expect player.sees("Every cup came home!") and player.sees("timing 100%")
 }
 
@@ -209,7 +204,7 @@ test "no keys at any times get the game stuck" (steps: List<(u8, u8)>) {
   }
 
   player.press("q")
-  expect player.session.has_quit()
+  expect player.has_quit()
 }
 
 test "a pause hides the table, and leaves the cups and the grades alone" {
@@ -232,15 +227,13 @@ test "a pause hides the table, and leaves the cups and the grades alone" {
 test "with no beat due, the game pauses by itself only if it's held up for over a second" {
   (delay, pauses) = each((1s, false), (1001ms, true))
   var player = Player.in_song(0)
-  player.session.advance(delay)
-  player.look()
+  player.hold_up(delay)
   expect player.sees("P A U S E D") == pauses
 }
 
 test "asking for a pause while the program is held up doesn't resume the song" {
   var player = Player.in_song(0)
-  player.session.advance(2s)
-  player.press(each("\r", "\x1b"))
+  player.hold_up(2s, typed: each("\r", "\x1b"))
   expect player.sees("P A U S E D")
 }
 
@@ -253,16 +246,15 @@ test "keys typed while the program is held up leave the song paused, until the p
   var player = if each(false, true) { Player.in_practice(0) } else { Player.in_song(0) }
   player.perform(1)
   before = player.game().play
-  player.session.advance(2s)
 
   // On waking, a frame may come before the keys, and it takes a little while to read them.
-  if each(false, true) { player.look() }
-  for key in typed {
-    player.press(keys[key % keys.size])
+  starts_with_frame = each(false, true) or typed.is_empty()
+  if starts_with_frame { player.hold_up(2s) }
+  for at, key in typed {
+    player.hold_up(if at == 0 and not starts_with_frame { 2s } else { 0s }, keys[key % keys.size])
     player.wait(10ms)
   }
 
-  player.look()  // With no keys, it's a frame that ends the hold-up.
   player.wait(500ms)
   expect player.sees("P A U S E D") and player.game().play == before
   player.press("\r")
@@ -273,8 +265,7 @@ test "a key typed while the pour is held up doesn't skip the results" {
   var player = Player.in_song(0)
   player.perform(32)
   player.wait(1s)
-  player.session.advance(10s)
-  player.press(each("\r", "\x1b", "r", "m"))
+  player.hold_up(10s, typed: each("\r", "\x1b", "r", "m"))
   expect player.sees("Every cup came home!")
 }
 
