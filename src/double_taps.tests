@@ -1,17 +1,6 @@
 // Double taps, as the player sees them.
+import ./helpers { Mode, first_sip_keys }
 import ./sessions { Player }
-
-// Returns First Sip just as its first beat is hit: a real round, or practice at 50% speed.
-fn at_first_hit(is_practice: Bool = false) -> Player {
-  var player = if is_practice { Player.in_practice(0, seed: 3) } else { Player.in_song(0, seed: 3) }
-  if is_practice {
-    player.press("\r--\r")
-    expect player.sees("PRACTICE at 50% speed")
-  }
-
-  player.perform(1)
-  player
-}
 
 fn tap(edit player: Player, delay: Duration, key: Str) {
   player.wait(delay)
@@ -21,8 +10,8 @@ fn tap(edit player: Player, delay: Duration, key: Str) {
 fn figures(player: Player) -> Text { player.reads(50, 0, 30).words().list().join(" ") }
 
 test "a song in which every key comes twice is still perfect" {
-  var player = Player.in_song(0, seed: 3)
-  for key in "   p  ff   p  fp   p  fs   p  fp".chars {
+  var player = Player.in_first_sip(:real)
+  for key in first_sip_keys.chars {
     player.wait_for_beat()
     player.press("{key}")
     tap(edit player, 80ms, "{key}")
@@ -33,8 +22,7 @@ test "a song in which every key comes twice is still perfect" {
 }
 
 test "a triple tap just before a choice leaves the forecast up" {
-  var player = Player.in_song(0, seed: 3)
-  player.perform(7)
+  var player = Player.in_first_sip(:real, hits: 7)
   for _ in 0..2 {
     tap(edit player, 100ms, "f")
     expect figures(player) == "timing 100% streak 7" and player.sees("Flip »")
@@ -43,7 +31,7 @@ test "a triple tap just before a choice leaves the forecast up" {
 }
 
 test "a forgiven tap doesn't lengthen the 250 ms, at any speed" {
-  var player = at_first_hit(each(false, true))
+  var player = Player.in_first_sip(each(Mode.real, :slow_practice), hits: 1)
   tap(edit player, 200ms, " ")
   expect figures(player) == "timing 100% streak 1"
   tap(edit player, 200ms, " ")
@@ -52,13 +40,13 @@ test "a forgiven tap doesn't lengthen the 250 ms, at any speed" {
 
 test "exactly 250 ms after the hit is forgiven, and no later, at any speed" {
   (delay, shown) = each((250ms, "timing 100% streak 1"), (251ms, "timing 50% streak 0"))
-  var player = at_first_hit(each(false, true))
+  var player = Player.in_first_sip(each(Mode.real, :slow_practice), hits: 1)
   tap(edit player, delay, " ")
   expect figures(player) == shown
 }
 
 test "a second tap that's right on the beat doesn't mend an early hit" {
-  var player = Player.in_song(0, seed: 3)
+  var player = Player.in_first_sip(:real)
   player.wait_for_beat(-150ms)
   player.press(" ")
   tap(edit player, 150ms, "\x1b[B")
@@ -67,8 +55,7 @@ test "a second tap that's right on the beat doesn't mend an early hit" {
 
 test "a capital or an arrow is the same key, and a choice stays as it was first made" {
   keys = each(["p", "P", "\x1b[C"], ["f", "F", "\x1b[A"], ["s", "S", "\x1b[D"])
-  var player = Player.in_song(0, seed: 3)
-  player.perform(7)
+  var player = Player.in_first_sip(:real, hits: 7)
   player.wait_for_beat()
   player.press(keys[each(0..3)])
   before = player.game()
@@ -77,7 +64,7 @@ test "a capital or an arrow is the same key, and a choice stays as it was first 
 }
 
 test "another key after a hit is a stray, and doesn't cut the 250 ms short" {
-  var player = at_first_hit()
+  var player = Player.in_first_sip(:real, hits: 1)
   tap(edit player, 80ms, "p")
   tap(edit player, 80ms, " ")
   expect figures(player) == "timing 50% streak 0"
@@ -85,14 +72,14 @@ test "another key after a hit is a stray, and doesn't cut the 250 ms short" {
 
 test "repeating a wrong key or a stray one isn't forgiven" {
   (delay, key) = each((1m / 66, "f"), (400ms, " "))
-  var player = at_first_hit()
+  var player = Player.in_first_sip(:real, hits: 1)
   tap(edit player, delay, key)
   tap(edit player, 100ms, key)
   expect figures(player) == "timing 33% streak 0"
 }
 
 test "two quick presses of B go back two bars" {
-  var player = Player.in_practice(0, seed: 3)
+  var player = Player.in_first_sip(:practice)
   player.choose([:flip])
   player.perform(1)
   player.press("b")

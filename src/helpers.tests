@@ -4,7 +4,19 @@ import ./circle { Move }
 import ./forecast
 import ./performance { Action, Performance }
 import ./rounds { Beat }
-import ./songs
+import ./songs { Speed }
+
+// These win First Sip, as seed 3 deals it: Flip, Pass, Swap, Pass.
+pub const first_sip_keys = "   p  ff   p  fp   p  fs   p  fp"
+
+// The ways to play a song, with the keys that start each from the menu.
+pub table Mode  | keys: Str | speed: Speed {
+  real          | "\r"      | 100
+  practice      | "t"       | 70
+  slow_practice | "t\r--\r" | 50
+}
+
+pub type Tens = Int where 0 <= it <= 120  // of milliseconds
 
 pub fn new_performance(song: Size, seed: Int) -> Performance {
   var rng = random.new(seed)

@@ -1,15 +1,9 @@
 // Hold-ups of up to a second, as the player sees them. main.tests has the stuck terminals.
+import ./helpers { Mode }
 import ./sessions { Player }
 
-// Returns First Sip just as its seventh beat is hit. The choice is next, and only Flip wins.
-fn before_choice(is_practice: Bool = false) -> Player {
-  var player = if is_practice { Player.in_practice(0, seed: 3) } else { Player.in_song(0, seed: 3) }
-  player.perform(7)
-  player
-}
-
 test "a hold-up over a choice pauses the song with that choice still to play" {
-  var player = before_choice()
+  var player = Player.in_first_sip(:real, hits: 7)
   player.wait_for_beat(-50ms)
   player.hold_up(300ms, typed: "f")
   expect player.sees("P A U S E D") and player.sees("bar 1/4")
@@ -22,7 +16,7 @@ test "a hold-up over a choice pauses the song with that choice still to play" {
 }
 
 test "a hold-up over a choice brings no warning in practice" {
-  var player = before_choice(is_practice: true)
+  var player = Player.in_first_sip(:practice, hits: 7)
   player.wait_for_beat(-100ms)
   player.hold_up(600ms, typed: "\r")
   expect player.sees("P A U S E D") and player.sees("bar 1/4")
@@ -30,15 +24,14 @@ test "a hold-up over a choice brings no warning in practice" {
 }
 
 test "a brief hold-up doesn't pause the song, and its key hits" {
-  var player = before_choice()
+  var player = Player.in_first_sip(:real, hits: 7)
   player.wait_for_beat(-50ms)
   player.hold_up(100ms, typed: "f")
   expect not player.sees("P A U S E D") and player.sees("streak 8")
 }
 
 test "a hold-up between beats doesn't pause the song" {
-  var player = Player.in_song(0, seed: 3)
-  player.perform(1)
+  var player = Player.in_first_sip(:real, hits: 1)
   player.wait(250ms)
   player.hold_up(300ms)
   expect not player.sees("P A U S E D")
@@ -48,14 +41,14 @@ test "a hold-up between beats doesn't pause the song" {
 }
 
 test "with no hold-up, a choice that's let go is missed, and the song plays on" {
-  var player = before_choice()
+  var player = Player.in_first_sip(:real, hits: 7)
   player.miss()
   expect player.sees("missed") and player.sees("bar 2/4") and not player.sees("P A U S E D")
 }
 
 test "a hold-up pauses the song just if it's over 150 ms, and a window closes in it" {
   (length, end) = (each(150ms, 151ms, 1s), each(180ms, 181ms))
-  var player = before_choice()
+  var player = Player.in_first_sip(:real, hits: 7)
   player.wait_for_beat(end - length)
   player.hold_up(length)
   expect player.sees("P A U S E D") == (length > 150ms and end > 180ms)
@@ -63,7 +56,7 @@ test "a hold-up pauses the song just if it's over 150 ms, and a window closes in
 }
 
 test "keys are dropped for 250 ms after a short hold-up that pauses the song" {
-  var player = before_choice(is_practice: each(false, true))
+  var player = Player.in_first_sip(each(Mode.real, :practice), hits: 7)
   player.wait_for_beat(-50ms)
   before = player.game().play
   player.hold_up(300ms)

@@ -4,6 +4,7 @@ import sockets { FakeSignals }
 import system { FakeEnv, FakeLog, FakeStdin, FakeStdout }
 import tasks
 import unix { FakeTerminal }
+import ./helpers { Mode, Tens, first_sip_keys }
 import ./sessions { Player }
 import ./songs
 import ./timing { Grade }
@@ -14,9 +15,6 @@ with Env = FakeEnv.new(),
   Stdin = FakeStdin { input: [], stays_open: true },
   Stdout, Console = FakeStdout.new(),
   Terminal = FakeTerminal.new()
-
-// These win the first song, as seed 3 deals it.
-const winning_keys = "   p  ff   p  fp   p  fs   p  fp"
 
 test "q quits, and the terminal is put back" {
   // If the q were lost, the program would rightly keep running.
@@ -50,7 +48,7 @@ test "a whole song is won on the terminal's own clock" {
   set_time_limit(120s)
   Env.arguments = ["--seed", "3"]
   Stdin.after(1s, "\r")
-  for at, time in songs.all[0].beat_times() { Stdin.after(1s + time, winning_keys[at..at + 1]) }
+  for at, time in songs.all[0].beat_times() { Stdin.after(1s + time, first_sip_keys[at..at + 1]) }
   Stdin.after(40s, "q")
   expect main() == 0
   expect Stdout.out.contains("Every cup came home!") and Stdout.out.contains("1900")
@@ -72,12 +70,12 @@ test "Ctrl-Z just as a choice is due costs neither the round nor any timing" {
   Env.arguments = ["--seed", "3"]
   Stdin.after(1s, "\r")
   times = songs.all[0].beat_times()
-  for at in 0..7 { Stdin.after(1s + times[at], winning_keys[at..at + 1]) }
+  for at in 0..7 { Stdin.after(1s + times[at], first_sip_keys[at..at + 1]) }
   Stdin.after(1s + times[7], "\x1a")
 
   // The choice comes two seconds after the song is resumed.
   Stdin.after(6s + times[7], "\r")
-  for at in 7..32 { Stdin.after(8s + times[at], winning_keys[at..at + 1]) }
+  for at in 7..32 { Stdin.after(8s + times[at], first_sip_keys[at..at + 1]) }
   Stdin.after(47s, "q")
   expect main() == 0
   expect Stdout.out.contains("Every cup came home!") and Stdout.out.contains("1900")
@@ -130,7 +128,7 @@ test "a terminal that stops taking output costs no beat, and makes no key a stra
   from = times[beat] + 20ms
   Stdin.after(0s, "\r")
   for at, time in times {
-    if time < from + length { Stdin.after(time, winning_keys[at..at + 1]) }
+    if time < from + length { Stdin.after(time, first_sip_keys[at..at + 1]) }
   }
 
   Stdin.after(from + length + 10ms, "q")
@@ -143,8 +141,6 @@ test "a terminal that stops taking output costs no beat, and makes no key a stra
   player.wait_out_pour()
   expect player.sees("★ ★ ★") and player.sees("32 of 32")
 }
-
-type Tens = Int where 0 <= it <= 120  // of milliseconds
 
 test "no key that comes on its beat misses, whenever and however the terminal is stuck" (
   start: Tens,
@@ -191,17 +187,17 @@ test "a warning's second doesn't start until a stuck terminal has taken it" {
 }
 
 // Types First Sip's first seven beats, and returns when its first choice is due.
-fn type_up_to_choice(start_key: Str, speed: songs.Speed) -> Duration {
-  times = songs.all[0].beat_times(speed)
-  Stdin.after(0s, start_key)
-  for at in 0..7 { Stdin.after(times[at], winning_keys[at..at + 1]) }
+fn type_up_to_choice(mode: Mode) -> Duration {
+  times = songs.all[0].beat_times(mode.speed)
+  Stdin.after(0s, mode.keys)
+  for at in 0..7 { Stdin.after(times[at], first_sip_keys[at..at + 1]) }
   times[7]
 }
 
 test "Esc keeps a choice that's still open, as Enter does" {
   run_as_written()  // If a key were lost, the round would rightly be lost too.
   set_time_limit(120s)
-  due = type_up_to_choice("\r", 100)
+  due = type_up_to_choice(:real)
   Stdin.after(due + 150ms, each("\r", "\x1b"))
   Stdin.after(due + 1s, "q")
   var player = after_keys()
@@ -215,7 +211,7 @@ test "Esc keeps a choice that's still open, as Enter does" {
 test "Esc on a choice that's still open brings no warning in practice" {
   run_as_written()  // If a key were lost, the round would rightly be lost too.
   set_time_limit(120s)
-  due = type_up_to_choice("t", 70)
+  due = type_up_to_choice(:practice)
   Stdin.after(due + 150ms, "\x1b")
   Stdin.after(due + 1150ms, "q")
   player = after_keys()
@@ -225,7 +221,7 @@ test "Esc on a choice that's still open brings no warning in practice" {
 test "an arrow that comes in two pieces makes a choice, and doesn't pause" {
   run_as_written()  // If a key were lost, the round would rightly be lost too.
   set_time_limit(120s)
-  due = type_up_to_choice("\r", 100)
+  due = type_up_to_choice(:real)
   Stdin.after(due, "\x1b")
   Stdin.after(due + 20ms, "[A")
   Stdin.after(due + 300ms, "q")

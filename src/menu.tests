@@ -51,25 +51,12 @@ test "a swap that brings a cup to its owner upside down is the way home" {
 test "a player who takes the menu at its word from the first bar wins any deal" (seed: Int) {
   set_time_limit(120s)
 
-  // On every other screen, a cup that's upside down is in the wrong.
-  counts_upside_down = Player.new().reads(0, 11, 80).contains("even upside down")
+  // The menu has to say this, since on every other screen a cup that's upside down is in the wrong.
+  expect Player.new().reads(0, 11, 80).contains("even upside down")
   for song in 0..songs.all.size {
     round = helpers.new_performance(song, seed).round
     var choices = List<Trick>()
-    for bar in 0..songs.all[song].bars {
-      held = model.initial(model.cups_after(round, 8 * bar + 7, choices)[0])
-      passed = model.cups_at_pour(round, choices)
-      swapped = model.cups_at_pour(round, choices + [Trick.swap])
-      should_swap = circle.seats.any(seat => {
-        swapped[seat] != passed[seat]
-          and model.initial(swapped[seat]) == Char(model.initials[seat])
-          and (counts_upside_down or model.is_upright(swapped[seat]))
-      })
-
-      should_flip = passed.any(cup => model.initial(cup) == held and not model.is_upright(cup))
-      choices.push(if should_swap { :swap } else if should_flip { :flip } else { :plain })
-    }
-
+    for _ in 0..songs.all[song].bars { choices.push(model.rule_of_thumb(round, choices)) }
     expect model.cups_at_pour(round, choices) == model.initials.bytes
   }
 }

@@ -39,6 +39,18 @@ pub fn cups_at_pour(round: Round, choices: [Trick]) -> List<u8> {
   cups_after(round, round.beats.size, choices)
 }
 
+// Returns what the rule of thumb says to choose in the bar after these choices.
+pub fn rule_of_thumb(round: Round, choices: [Trick]) -> Trick {
+  held = initial(cups_after(round, 8 * choices.size + 7, choices)[0])
+  passed = cups_at_pour(round, choices)
+  swapped = cups_at_pour(round, choices + [Trick.swap])
+  for seat, cup in swapped {
+    if cup != passed[seat] and initial(cup) == Char(initials[seat]) { return :swap }
+  }
+
+  if passed.any(cup => initial(cup) == held and not is_upright(cup)) { :flip } else { :plain }
+}
+
 // Returns every sequence of choices that wins this round.
 pub fn ways_home(round: Round) -> List<List<Trick>> {
   bars = round.beats.size / 8

@@ -75,18 +75,8 @@ test "the first song points to what the rule of thumb says, even after wrong cho
   round = viewer.game().play.round
   for bar in 1..=3 {
     viewer.choose([choices[bar - 1]])
-    held = model.initial(model.cups_after(round, 8 * bar + 7, choices[..bar])[0])
-    passed = model.cups_at_pour(round, choices[..bar])
-    swapped = model.cups_at_pour(round, choices[..bar] + [Trick.swap])
-    sends_one_home = seats.any(seat => {
-      swapped[seat] != passed[seat] and model.initial(swapped[seat]) == Char(model.initials[seat])
-    })
-
-    would_spill = passed.any(cup => model.initial(cup) == held and not model.is_upright(cup))
-    expect viewer.screen.count("»") == 1
-    expect viewer.sees(
-      if sends_one_home { "Swap »" } else if would_spill { "Flip »" } else { "Pass »" }
-    )
+    advised = ["Pass", "Flip", "Swap"][Int(model.rule_of_thumb(round, choices[..bar]))]
+    expect viewer.screen.count("»") == 1 and viewer.sees("{advised} »")
   }
 }
 

@@ -26,7 +26,7 @@ test "T practices the round that Enter would have dealt, and leaves the later de
 }
 
 test "practice runs at 70% of a tempo that still rises, and counts in at that speed" {
-  var player = Player.in_practice(0, seed: 3)
+  var player = Player.in_first_sip(:practice)
   expect [0, 8, 16, 24].map(beat => beat_ms(player, beat)) == [1299, 1190, 1099, 1020]
   expect player.sees("46 bpm")
   for count in ["3", "2", "1"] {
@@ -36,7 +36,7 @@ test "practice runs at 70% of a tempo that still rises, and counts in at that sp
 }
 
 test "a win in practice sets no best score, but Enter then plays the round for real" {
-  var player = Player.in_practice(0, seed: 3)
+  var player = Player.in_first_sip(:practice)
   round = player.game().play.round
   player.choose([:flip, :plain, :swap, :plain])
   player.wait(2s)
@@ -59,8 +59,7 @@ test "a win in practice sets no best score, but Enter then plays the round for r
 }
 
 test "a better score in practice doesn't replace a real one" {
-  var player = Player.in_song(0, seed: 3)
-  player.perform(1)
+  var player = Player.in_first_sip(:real, hits: 1)
   player.press("s")
   player.perform(31)
   player.wait_out_pour()
@@ -108,7 +107,7 @@ test "each screen of a game lists its keys" {
 }
 
 test "the speed moves by ten points in a pause, from 50% to 100%, and is remembered" {
-  var player = Player.in_practice(0, seed: 3)
+  var player = Player.in_first_sip(:practice)
   player.press("\r")
   for speed in [60, 50, 50] {
     player.press("-")
@@ -135,7 +134,7 @@ test "the speed moves by ten points in a pause, from 50% to 100%, and is remembe
 
 test "a change of speed keeps the cups, the grades and the place in the song" {
   (keys, wait_ms) = each(("--", 7273), ("+++", 3636), ("-+", 5195))
-  var player = Player.in_practice(0, seed: 3)
+  var player = Player.in_first_sip(:practice)
   player.press("\r{keys}\r")
   expect (player.game().play.beat_times[0] - player.game().play.time + 500us).ms() == wait_ms
 
@@ -187,7 +186,7 @@ fn table_shown(player: Player) -> List<Text> {
 }
 
 test "B goes back a bar at a time, and undoes its misses and stray keys" {
-  var player = Player.in_practice(0, seed: 3)
+  var player = Player.in_first_sip(:practice)
   at_start = table_shown(player)
   player.choose([:flip])
   player.wait(400ms)
@@ -214,8 +213,7 @@ test "B goes back a bar at a time, and undoes its misses and stray keys" {
 }
 
 test "after B the next beat is two seconds away, and stray keys are free until then" {
-  var player = Player.in_practice(0, seed: 3)
-  player.perform(8)
+  var player = Player.in_first_sip(:practice, hits: 8)
   player.press(" ")  // This comes after the choice, so it belongs to the bar that's undone.
   player.perform(each(1, 8))
   player.press("b")
@@ -304,7 +302,7 @@ test "leaving the dealt answer isn't a loss while another way remains" {
 }
 
 test "the warning pauses once, and the screen repeats it until that choice is undone" {
-  var player = Player.in_practice(0, seed: 3)
+  var player = Player.in_first_sip(:practice)
   player.choose([:swap])
   expect player.sees("P A U S E D")
   expect player.sees("Lost in bar 1: you chose Swap, and only Flip kept a way home.")
@@ -342,8 +340,7 @@ test "practice warns just when the model says that the round is lost, for every 
 
 test "a key that's too late for a losing choice can't dismiss the warning unseen" {
   key = each("\r", "\x1b", "r", "t", "m", "-", "f", "b", "q")
-  var player = Player.in_practice(0, seed: 3)
-  player.perform(7)
+  var player = Player.in_first_sip(:practice, hits: 7)
   player.wait_for_beat(175ms)
   player.hold_up(10ms, typed: key)
   match key {

@@ -4,7 +4,7 @@ import extra/tui { Frame, Style }
 import ./app { App }
 import ./circle { Trick }
 import ./game { Game }
-import ./helpers
+import ./helpers { Mode }
 import ./view
 
 pub type Player {
@@ -32,6 +32,16 @@ pub fn Player.in_song(index: Size, seed: u64 = 1) -> Player {
 pub fn Player.in_practice(index: Size, seed: u64 = 1) -> Player {
   var player = Player.new(seed)
   player.press("\x1b[B".repeat(index) + "t")
+  player
+}
+
+// Returns First Sip as seed 3 deals it, just as this many beats have been hit. After seven the
+// first choice is next, and only Flip wins.
+pub fn Player.in_first_sip(mode: Mode, hits: Size = 0) -> Player {
+  var player = Player.new(3)
+  player.press(mode.keys)
+  expect player.sees("PRACTICE at {mode.speed}% speed") == (mode is not :real)
+  player.perform(hits)
   player
 }
 

@@ -1,16 +1,16 @@
 // The second that practice gives the player to read a warning.
+import ./helpers { Tens }
 import ./sessions { Player }
 
 // Returns practice of First Sip just as a losing Pass pauses it.
 fn at_warning() -> Player {
-  var player = Player.in_practice(0, seed: 3)
-  player.choose([:plain])
+  var player = Player.in_first_sip(:practice, hits: 7)
+  player.hit(:plain)
   player
 }
 
 test "reaching for pause as a choice slips by doesn't dismiss the warning" {
-  var player = Player.in_practice(0, seed: 3)
-  player.perform(7)
+  var player = Player.in_first_sip(:practice, hits: 7)
   player.wait_for_beat(250ms)
   player.press("\r")
   expect player.sees("P A U S E D")
@@ -64,7 +64,6 @@ test "a warning can be read during a hold-up, but not from the shell" {
   expect player.sees("Lost in bar 1") == is_suspended
 }
 
-type Tens = Int where 0 <= it <= 120  // of milliseconds
 type Way = wait | hold_up | shrink
 data Step { way: Way, tens: Tens, is_escape: Bool }
 type Steps = List<Step> where it.size <= 8
