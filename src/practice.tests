@@ -1,7 +1,6 @@
-// Practice, as the player sees it.
+// Practice, as the player sees it. Its warnings are in warnings.tests.
 import ./circle { Trick }
 import ./helpers
-import ./model
 import ./sessions { Player }
 import ./songs
 
@@ -284,70 +283,4 @@ test "T in a pause of a lost round is like going back to its bar, and R starts f
   expect player.game() == practiced.game()
   player.press("\rr")
   expect player.game() == Player.in_practice(1, seed: 1).game()
-}
-
-test "leaving the dealt answer isn't a loss while another way remains" {
-  var player = Player.in_practice(1, seed: 1)
-  round = player.game().play.round
-  expect round.choices_in(round.winning_moves) == [:flip, :flip, :swap, :plain, :plain]
-  player.choose([:plain, :plain])
-  expect not player.sees("P A U S E D") and not player.sees("way home")
-  player.choose([:plain])
-  expect player.sees("P A U S E D")
-  expect player.sees("Lost in bar 3: you chose Pass, and only Swap kept a way home.")
-  player.press("b")
-  player.choose([:swap, :flip, :flip])
-  player.wait_out_pour()
-  expect player.sees("Every cup came home!") and player.sees("1900") and player.sees("40 of 40")
-}
-
-test "the warning pauses once, and the screen repeats it until that choice is undone" {
-  var player = Player.in_first_sip(:practice)
-  player.choose([:swap])
-  expect player.sees("P A U S E D")
-  expect player.sees("Lost in bar 1: you chose Swap, and only Flip kept a way home.")
-  player.read_warning()
-  player.press("-\r")
-  player.choose([:plain])
-  expect not player.sees("P A U S E D") and player.sees("There's no way home")
-  player.press("b")
-  expect player.sees("bar 2/4") and player.sees("There's no way home")
-  player.press("b")
-  expect player.sees("bar 1/4") and not player.sees("way home")
-
-  // Losing it again is a new loss.
-  player.perform(7)
-  player.miss()
-  expect player.sees("P A U S E D")
-  expect player.sees("Lost in bar 1: you missed the choice, and only Flip kept a way home.")
-}
-
-test "practice warns just when the model says that the round is lost, for every way to choose" {
-  chosen = [each(Trick.all), each(Trick.all), each(Trick.all), each(Trick.all)]
-  var player = Player.in_practice(0, seed: 5)
-  loss = model.loss(model.ways_home(player.game().play.round), chosen)
-  for at in 0..32 {
-    player.hit(chosen[at / 8])
-    expect player.sees("no way home") == (loss is some((bar, _)) and at >= 8 * bar + 7)
-    is_warned = loss is some((bar, _)) and at == 8 * bar + 7 and at < 31
-    expect player.sees("P A U S E D") == is_warned and player.sees("Lost in bar") == is_warned
-    if is_warned {
-      player.read_warning()
-      player.press("\r")
-    }
-  }
-}
-
-test "a key that's too late for a losing choice can't dismiss the warning unseen" {
-  key = each("\r", "\x1b", "r", "t", "m", "-", "f", "b", "q")
-  var player = Player.in_first_sip(:practice, hits: 7)
-  player.wait_for_beat(175ms)
-  player.hold_up(10ms, typed: key)
-  match key {
-    "b" => { expect player.sees("bar 1/4") and player.sees("get ready") }
-    "q" => { expect player.has_quit() }
-    else => {
-      expect player.sees("Lost in bar 1: you missed the choice") and player.sees("70% speed")
-    }
-  }
 }

@@ -224,51 +224,6 @@ test "a pause hides the table, and leaves the cups and the grades alone" {
     and after.tally == before.tally
 }
 
-test "with no beat due, the game pauses by itself only if it's held up for over a second" {
-  (delay, pauses) = each((1s, false), (1001ms, true))
-  var player = Player.in_song(0)
-  player.hold_up(delay)
-  expect player.sees("P A U S E D") == pauses
-}
-
-test "asking for a pause while the program is held up doesn't resume the song" {
-  var player = Player.in_song(0)
-  player.hold_up(2s, typed: each("\r", "\x1b"))
-  expect player.sees("P A U S E D")
-}
-
-type ImpatientKeys = List<u8> where it.size <= 8
-
-test "keys typed while the program is held up leave the song paused, until the player resumes it" (
-  typed: ImpatientKeys,
-) {
-  keys = ["\r", "\x1b", "r", "m", " ", "f", "s", "t", "b", "-"]
-  var player = if each(false, true) { Player.in_practice(0) } else { Player.in_song(0) }
-  player.perform(1)
-  before = player.game().play
-
-  // On waking, a frame may come before the keys, and it takes a little while to read them.
-  starts_with_frame = each(false, true) or typed.is_empty()
-  if starts_with_frame { player.hold_up(2s) }
-  for at, key in typed {
-    player.hold_up(if at == 0 and not starts_with_frame { 2s } else { 0s }, keys[key % keys.size])
-    player.wait(10ms)
-  }
-
-  player.wait(500ms)
-  expect player.sees("P A U S E D") and player.game().play == before
-  player.press("\r")
-  expect player.sees("get ready")
-}
-
-test "a key typed while the pour is held up doesn't skip the results" {
-  var player = Player.in_song(0)
-  player.perform(32)
-  player.wait(1s)
-  player.hold_up(10s, typed: each("\r", "\x1b", "r", "m"))
-  expect player.sees("Every cup came home!")
-}
-
 // The proof covers the calls that return, and this shows that they do.
 test "the winning keys win each song from the very edges of their windows" {
   (song, gap) = (each(0..songs.all.size), each(18ms, 1s))

@@ -1,12 +1,84 @@
-// The second that practice gives the player to read a warning.
+// Practice's warning that a round is lost, and the second that the player gets to read it.
+import ./circle { Trick }
 import ./helpers { Tens }
+import ./main { after_stall }
+import ./model
 import ./sessions { Player }
+import ./songs
+
+with main
 
 // Returns practice of First Sip just as a losing Pass pauses it.
 fn at_warning() -> Player {
   var player = Player.in_first_sip(:practice, hits: 7)
   player.hit(:plain)
   player
+}
+
+test "leaving the dealt answer isn't a loss while another way remains" {
+  var player = Player.in_practice(1, seed: 1)
+  round = player.game().play.round
+  expect round.choices_in(round.winning_moves) == [:flip, :flip, :swap, :plain, :plain]
+  player.choose([:plain, :plain])
+  expect not player.sees("P A U S E D") and not player.sees("way home")
+  player.choose([:plain])
+  expect player.sees("P A U S E D")
+  expect player.sees("Lost in bar 3: you chose Pass, and only Swap kept a way home.")
+  player.press("b")
+  player.choose([:swap, :flip, :flip])
+  player.wait_out_pour()
+  expect player.sees("Every cup came home!") and player.sees("1900") and player.sees("40 of 40")
+}
+
+test "the warning pauses once, and the screen repeats it until that choice is undone" {
+  var player = Player.in_first_sip(:practice)
+  player.choose([:swap])
+  expect player.sees("P A U S E D")
+  expect player.sees("Lost in bar 1: you chose Swap, and only Flip kept a way home.")
+  player.read_warning()
+  player.press("-\r")
+  player.choose([:plain])
+  expect not player.sees("P A U S E D") and player.sees("There's no way home")
+  player.press("b")
+  expect player.sees("bar 2/4") and player.sees("There's no way home")
+  player.press("b")
+  expect player.sees("bar 1/4") and not player.sees("way home")
+
+  // Losing it again is a new loss.
+  player.perform(7)
+  player.miss()
+  expect player.sees("P A U S E D")
+  expect player.sees("Lost in bar 1: you missed the choice, and only Flip kept a way home.")
+}
+
+test "practice warns just when the model says that the round is lost, for every way to choose" {
+  chosen = [each(Trick.all), each(Trick.all), each(Trick.all), each(Trick.all)]
+  var player = Player.in_practice(0, seed: 5)
+  loss = model.loss(model.ways_home(player.game().play.round), chosen)
+  for at in 0..32 {
+    player.hit(chosen[at / 8])
+    expect player.sees("no way home") == (loss is some((bar, _)) and at >= 8 * bar + 7)
+    is_warned = loss is some((bar, _)) and at == 8 * bar + 7 and at < 31
+    expect player.sees("P A U S E D") == is_warned and player.sees("Lost in bar") == is_warned
+    if is_warned {
+      player.read_warning()
+      player.press("\r")
+    }
+  }
+}
+
+test "a key that's too late for a losing choice can't dismiss the warning unseen" {
+  key = each("\r", "\x1b", "r", "t", "m", "-", "f", "b", "q")
+  var player = Player.in_first_sip(:practice, hits: 7)
+  player.wait_for_beat(175ms)
+  player.hold_up(10ms, typed: key)
+  match key {
+    "b" => { expect player.sees("bar 1/4") and player.sees("get ready") }
+    "q" => { expect player.has_quit() }
+    else => {
+      expect player.sees("Lost in bar 1: you missed the choice") and player.sees("70% speed")
+    }
+  }
 }
 
 test "reaching for pause as a choice slips by doesn't dismiss the warning" {
@@ -107,4 +179,21 @@ test "Enter and Esc dismiss a warning only once it has been on the screen for a 
   player.read_warning()
   player.press("\r")
   expect player.sees("get ready")
+}
+
+test "a warning's second doesn't start until a stuck terminal has taken it" {
+  run_as_written()  // If a key were lost, the song would rightly stay paused.
+  set_time_limit(120s)
+  (length, (delay, resumes)) =
+    (each(400ms, 2s), each((-100ms, false), (950ms, false), (1050ms, true)))
+  times = songs.all[0].beat_times(70)
+  Stdin.after(0s, "t")
+  Stdin.after(times[7], "p")
+
+  // The stall starts between the last frame of the song and the warning.
+  Stdin.after(times[7] + length + delay, "\r")
+  Stdin.after(times[7] + length + 1100ms, "q")
+  ended = after_stall(times[7], length).game()
+  expect ended.warning() is some(loss) and loss.chosen == :plain
+  expect ended.is_paused != resumes
 }
