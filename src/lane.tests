@@ -74,3 +74,24 @@ test "a pause just after the first beat doesn't bring back a count to a beat tha
   player.press("\r\r")
   expect player.sees("get ready") and not player.reads(0, 20, 80).contains("1")
 }
+
+test "a beat is due when it sits under the mark" {
+  var player = Player.in_song(0)
+  player.wait_for_beat()
+  expect player.reads(16, 19, 1) == "▼" and player.reads(14, 20, 5) == "[SPC]"
+}
+
+test "the player is told how each key landed" {
+  var player = Player.in_song(0)
+  player.perform(1)
+  expect player.sees("PERFECT!") and player.sees("streak 1")
+  player.wait(251ms)
+  player.press(" ")
+  expect player.sees("off the beat") and player.sees("timing 50%")
+  player.wait_for_beat()
+  player.press("f")
+  expect player.sees("wrong key")
+  player.wait_for_beat()
+  player.wait(200ms)
+  expect player.sees("missed")
+}

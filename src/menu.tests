@@ -60,3 +60,10 @@ test "a player who takes the menu at its word from the first bar wins any deal" 
     expect model.cups_at_pour(round, choices) == model.initials.bytes
   }
 }
+
+test "the menu lists the songs, and wraps around" {
+  var player = Player.new()
+  expect songs.all.all(song => player.sees(song.title))
+  player.press("\x1b[A\r")
+  expect player.sees("The Big Squeeze") and player.sees("bar 1/10") and player.sees("106 bpm")
+}

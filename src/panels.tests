@@ -97,3 +97,55 @@ test "the routines show everyone's part in every beat of the bar" {
 
   expect viewer.sees("→ pass ↕ flip × swap")
 }
+
+test "the first song points to each winning choice, and the last of them shows every cup home" {
+  var viewer = Player.in_song(0)
+  round = viewer.game().play.round
+  for bar, trick in round.choices_in(round.winning_moves) {
+    expect viewer.reads(54, 13 + Int(trick), 1) == "»" and viewer.screen.count("»") == 1
+    if bar == 3 { expect viewer.sees(`» \Y/ \A/ \B/ \C/ \D/ \E/`) }
+    viewer.perform(8)
+  }
+}
+
+test "later songs give less away" {
+  expect Player.in_song(1).sees("Swap ") and not Player.in_song(1).sees("»")
+  expect Player.in_song(3).sees("Pass ") and not Player.in_song(3).sees("Swap ")
+}
+
+test "a slip hides the forecast until the next hit" {
+  var viewer = Player.in_song(0)
+  viewer.wait_for_beat()
+  viewer.wait(200ms)
+  expect viewer.sees("lost track") and not viewer.sees("Pass ")
+  viewer.perform(1)
+  expect viewer.sees("Pass ")
+}
+
+test "a wrong key or a stray one scores nothing, ends the streak and hides the forecast" {
+  is_on_beat = each(true, false)
+  var viewer = Player.in_song(0)
+  viewer.perform(1)
+  if is_on_beat { viewer.wait_for_beat() }
+  viewer.press("s")
+  expect viewer.sees("timing 50%") and viewer.sees("streak 0")
+  expect viewer.sees("lost track") and not viewer.sees("Pass ")
+  viewer.perform(1)
+  expect viewer.sees("Pass ") and not viewer.sees("lost track")
+}
+
+test "the hardest song can be won from what's on the screen" {
+  var viewer = Player.in_song(4)
+  for _ in 0..10 {
+    viewer.perform(7)
+    keys = List.filled_by(6, seat => viewer.reads(56 + 4 * seat, 15, 3))
+    cups = List.filled_by(6, seat => viewer.reads(56 + 4 * seat, 13, 3))
+    held = keys.find("F,S") else panic("the held cup isn't marked")
+    incoming = keys.find(" S ") else panic("the incoming cup isn't marked")
+    sends_one_home = cups[held][1] == "YABCDE"[incoming] or cups[incoming][1] == "YABCDE"[held]
+    viewer.wait_for_beat()
+    viewer.press(if sends_one_home { "s" } else if cups[held].starts_with("/") { "f" } else { "p" })
+  }
+
+  expect viewer.game().play.circle.is_home()
+}

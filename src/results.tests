@@ -96,3 +96,34 @@ test "the results of the longest song name the bar that lost it" {
   player.wait_out_pour()
   expect player.sees("Lost in bar 4: you chose Pass, and only Swap kept a way home.")
 }
+
+test "each win leads to the next song, and the menu keeps the scores" {
+  set_time_limit(120s)
+  var player = Player.in_song(0)
+  for song in songs.all {
+    expect player.sees(song.title)
+    player.perform(song.beat_count())
+    player.wait_out_pour()
+    expect player.sees("Every cup came home!") and player.screen.count("yum!") == 6
+    player.press("\r")
+  }
+
+  expect player.sees("The Big Squeeze")
+  player.wait(1m)
+  player.press("m")
+  expect player.screen.count("★ ★ ★  1900") == 5
+}
+
+test "a lost round shows who got wet, offers an answer, and can be tried again" {
+  var player = Player.in_song(0)
+  round = player.game().play.round
+  player.wait(40s)
+  wet_laps = player.game().play.circle.cups.count(cup => not cup.is_upright)
+  expect wet_laps > 0 and player.screen.count("eek!") == wet_laps
+  expect player.sees("Oh no! {wet_laps} wet lap") and player.sees("☆ ☆ ☆")
+  expect player.sees("You chose     Pass  Pass  Pass  Pass") and not player.sees("One way home")
+  player.press("a")
+  expect player.sees("One way home") and player.sees("Flip") and player.sees("new round")
+  player.press("r")
+  expect player.sees("get ready") and player.game().play.round == round
+}

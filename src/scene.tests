@@ -79,3 +79,49 @@ test "each cup has its owner's color" {
     expect player.style_at(column, row).color == player.style_at(face.0, face.1).color
   }
 }
+
+test "the table shows each cup at its seat and the right way up, all through a song" {
+  var player = Player.in_song(0)
+  for _ in 0..31 {
+    player.perform(1)
+    player.wait(200ms)
+    for seat, (column, row) in [(24, 13), (33, 11), (33, 7), (24, 5), (15, 7), (15, 11)] {
+      cup = player.game().play.circle.cups[seat]
+      letter = Char("YABCDE"[cup.owner])
+      if cup.is_upright {
+        expect player.reads(column - 2, row, 5) == "\\ {letter} /"
+      } else {
+        expect player.reads(column - 2, row + 1, 5) == "/ {letter} \\"
+      }
+    }
+  }
+}
+
+test "each friend does the trick that their routine shows, on the marked beat" {
+  var player = Player.in_song(4), tricks_seen = 0
+  for at in 0..16 {
+    column = 56 + 3 * (at % 8)
+    expect player.reads(column, 3, 1) == "▼"
+    player.perform(1)
+    move = player.game().play.moves[at]
+    if move.seat == 0 { continue }
+    expect player.reads(column, 4 + move.seat, 1) == if move.trick is :flip { "↕" } else { "×" }
+    expect player.sees("{player.reads(49, 4 + move.seat, 3).trim()} {move.trick.name}!")
+    tricks_seen += 1
+  }
+
+  expect tricks_seen == 10
+}
+
+test "the jug goes round a seat at a time, and late keys don't skip it" {
+  var player = Player.in_song(0)
+  player.perform(32)
+  player.wait(1s)
+  for served in 1..=6 {
+    player.press(" p\r")
+    expect player.screen.count("yum!") == served and not player.sees("Score")
+    player.wait(650ms)
+  }
+
+  expect player.sees("Score")
+}
