@@ -45,6 +45,27 @@ test "a hold-up between beats doesn't pause the song" {
   expect player.sees("1900")
 }
 
+test "an extra key in a hold-up that plays on is judged at its end, and can settle a choice" {
+  extra = each("p", "")
+  var player = Player.in_first_sip(:real, hits: 7)
+  player.wait_for_beat(-400ms)
+  player.hold_up(300ms, typed: extra)
+  player.wait(100ms)
+  player.press("f")
+  for _ in 0..24 {
+    expect not player.sees("P A U S E D")
+    player.perform(1)
+  }
+
+  player.wait_out_pour()
+  if extra.is_empty() {
+    expect player.sees("★ ★ ★") and player.sees("1900")
+  } else {
+    expect player.sees("☆ ☆ ☆") and player.sees("1710")
+    expect player.sees("Lost in bar 1: you chose Pass, and only Flip kept a way home.")
+  }
+}
+
 test "with no hold-up, a choice that's let go is missed, and the song plays on" {
   var player = Player.in_first_sip(:real, hits: 7)
   player.miss()

@@ -8,7 +8,7 @@ test "q quits, and the terminal is put back" {
   // If the q were lost, the program would rightly keep running.
   run_as_written()
   Stdin.after(1s, "\r")
-  Stdin.after(2s, "q")
+  Stdin.after(2s, each("q", "Q"))
   expect main() == 0 and Terminal.mode is :normal
   expect Stdout.out.contains("get ready")
 }
@@ -29,6 +29,12 @@ test "the terminal is put back after SIGTERM" {
 test "it says so if there's no terminal" {
   Terminal.attached = false
   expect main() == 1 and Log.lines.any(line => line.contains("can't use the terminal"))
+}
+
+test "a seed that isn't a whole number from 0 up is refused" {
+  (seed, problem) = each(("x", "has to be an integer"), ("-1", "is out of range"))
+  Env.arguments = ["--seed", seed]
+  expect main() == 2 and Log.lines == ["cups: --seed {problem} (see --help)"]
 }
 
 test "a whole song is won on the terminal's own clock" {

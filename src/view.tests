@@ -1,4 +1,4 @@
-import ./helpers
+import ./helpers { Mode }
 import ./sessions { Player }
 import ./songs
 
@@ -110,4 +110,57 @@ test "a pause offers a fresh try at the same round, or the menu" {
   expect player.sees("get ready") and player.game().play == fresh
   player.press("\rm")
   expect player.sees("choose a song")
+}
+
+test "a song that's started on too small a terminal waits, paused, until there's room" {
+  var player = Player.new(3)
+  player.resize(60, 20)
+  expect player.sees("Please enlarge the terminal")
+  player.press("\r")
+  player.wait(6s)
+  player.resize(80, 24)
+  expect player.sees("First Sip") and player.sees("P A U S E D") and player.sees("bar 1/4")
+  expect player.sees("timing 100%") and player.sees("streak 0")
+  player.press("\r")
+  expect player.sees("get ready")
+}
+
+test "the stage is in the middle of a larger terminal, with blanks around it" {
+  var player = Player.new(3)
+  stage = List.filled_by(24, row => " ".repeat(10) + player.reads(0, row, 80))
+  player.resize(100, 30)
+  rows = player.screen.split('\n').list()
+  for row in 0..30 {
+    expect rows[row].trim_end() == (stage.get(row - 3) else "").trim_end()
+  }
+}
+
+test "the keys of other screens do nothing while a song plays" {
+  var player = Player.in_first_sip(:real, hits: 1)
+  player.wait(400ms)
+  player.press(each("rtmax", "RTMAX"))
+  expect not player.sees("P A U S E D") and player.sees("timing 100%") and player.sees("streak 1")
+  player.perform(31)
+  player.wait_out_pour()
+  expect player.sees("★ ★ ★") and player.sees("1900")
+}
+
+test "a capital Q quits at a new warning, in the pour and on too small a terminal" {
+  (mode, hits) = each((Mode.practice, 7), (:real, 32), (:real, 1))
+  var player = Player.in_first_sip(mode, hits)
+  match hits {
+    7 => {
+      player.hit(:plain)
+      player.wait(100ms)
+      expect player.sees("Lost in bar 1")
+    }
+    32 => {
+      player.wait(2s)
+      expect player.sees("Here comes the lemonade")
+    }
+    else => player.resize(60, 20)
+  }
+
+  player.press("Q")
+  expect player.has_quit()
 }

@@ -136,6 +136,32 @@ test "a warning can be read during a hold-up, but not from the shell" {
   expect player.sees("Lost in bar 1") == is_suspended
 }
 
+test "a warning's second stops while the terminal is too small" {
+  var player = at_warning()
+  player.wait(100ms)
+  player.resize(60, 20)
+  player.wait(3s)
+  player.resize(80, 24)
+  player.wait(300ms)
+  player.press("\r")
+  expect player.sees("Lost in bar 1")
+  player.wait(1s)
+  player.press("\r")
+  expect player.sees("get ready")
+}
+
+test "only Enter and Esc are dropped after a hold-up in which a warning's second ends" {
+  var player = at_warning()
+  player.wait(100ms)
+  player.hold_up(2s, typed: "-")
+  expect player.sees("60% speed")
+  player.wait(249ms)
+  player.press(each("\r", "\x1b"))
+  expect player.sees("Lost in bar 1")
+  player.press("b")
+  expect player.sees("get ready")
+}
+
 type Way = wait | hold_up | shrink
 data Step { way: Way, tens: Tens, is_escape: Bool }
 type Steps = List<Step> where it.size <= 8
