@@ -2,13 +2,9 @@
 import random { Rng }
 import ./forecast
 import ./game { Game }
-import ./performance { Performance }
+import ./hold_ups { is_interruption, time_to_wake }
 import ./pour { Score }
 import ./songs { Speed }
-import ./timing { longest_frame, time_to_wake }
-
-// A longer hold-up than this throws the player off the rhythm, even if no beat goes by in it.
-const longest_hold_up = 1s
 
 pub type App {
   rng: Rng,
@@ -68,11 +64,6 @@ pub fn App.leave_screen(edit self) {
 
 // Returns whether a key that's read now was typed while the program was held up.
 pub fn App.is_waking(self) -> Bool { @woke_at is some(woke) and @clock - woke < time_to_wake }
-
-// Returns whether a gap between frames is more than the song can play through.
-fn is_interruption(gap: Duration, play: Performance) -> Bool {
-  gap > longest_hold_up or (gap > longest_frame and play.misses_beat_in(gap))
-}
 
 // Catches up with `now`, which is how long the program has been running.
 pub fn App.advance_to(edit self, now: Duration) {

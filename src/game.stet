@@ -1,11 +1,11 @@
 // A performance as the screen presents it, with the clock that its animations follow.
 import ./circle { seat_count }
+import ./hold_ups { longest_frame, time_to_wake }
 import ./losses { Loss }
 import ./performance { Action, Performance, fits }
 import ./pour { Score }
 import ./rounds { Round }
 import ./songs { Help, Song, Speed, bar_size, full_speed }
-import ./timing { longest_frame, time_to_wake }
 
 // The quiet between the last beat and the first pour.
 const suspense = 900ms

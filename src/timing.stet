@@ -6,13 +6,6 @@ pub const window = 180ms
 // How long after a hit the same key is taken for a double tap.
 pub const double_tap_time = 250ms
 
-// A longer gap between frames is a hold-up: the program was stopped by a signal, starved of time or
-// stuck behind its terminal, and couldn't take keys.
-pub const longest_frame = 150ms
-
-// Long enough to read the keys that piled up in a hold-up, and too short to react to a new screen.
-pub const time_to_wake = 250ms
-
 pub table Grade | points: Size {
   perfect       | 100
   good          | 75
