@@ -1,29 +1,18 @@
-// Which screen is shown, and what each key does there.
-part winning_keys
-
+// Hands the keys and frames to the game, and puts the right screen on the stage.
 import extra/term_ui as ui
-import extra/tui { Frame, Key }
+import extra/tui { Frame }
 import ./app { App }
 import ./circle { seat_count }
+import ./controls
 import ./game { Game }
 import ./lane
 import ./menu
 import ./paint
 import ./panels
-import ./performance { Action, fits }
 import ./results
 import ./scene
 
 const frame_time = 18ms
-const speed_step = 10
-
-table action_for(key: Key) -> Action? {
-  :char(' ') or :down  => :clap
-  :char('f') or :up    => :flip
-  :char('p') or :right => :pass
-  :char('s') or :left  => :swap
-  else                 => none
-}
 
 // `now` is the time up to which the keys have been read.
 pub fn show(edit state: App, now: Duration) {
@@ -32,7 +21,7 @@ pub fn show(edit state: App, now: Duration) {
     if event is :key(:char('z'), :ctrl) { state.leave_screen() }
 
     :key(key, :plain) = event else return false
-    press_key(edit state, key, now)
+    controls.press_key(edit state, key, now)
     true
   })
 
@@ -50,153 +39,6 @@ pub fn show(edit state: App, now: Duration) {
 }
 
 fn has_room(columns: Size, rows: Size) -> Bool { columns >= paint.columns and rows >= paint.rows }
-
-// A key is judged by when it came, and not by the last frame.
-fn press_key(edit state: App, key: Key, now: Duration) {
-  // While a song plays, a key that fits a beat and comes within its window always hits it.
-  spec elapsed = now - old state.clock
-  claim state.clock == now
-  claim if old state.game is some(was)
-      and not was.is_paused
-      and elapsed <= 1s
-      and was.play.is_on_beat_after(elapsed)
-      and action_for(key) is some(action)
-      and fits(action, was.play.round.beats[was.play.moves.size]) {
-    state.game is some(current)
-      and current.warns_in_time(was)
-      and current.is_practice() == was.is_practice()
-      and current.play.has_hit(was.play, action)
-      and current.play.time == was.play.time + elapsed
-  }
-
-  // However long a key that came on its beat waits to be read, it hits, or the beat waits for it.
-  claim if old state.game is some(was)
-      and not was.is_paused
-      and was.play.next_beat_time() is some(due)
-      and was.play.time <= due <= was.play.time + elapsed
-      and action_for(key) is some(action)
-      and fits(action, was.play.round.beats[was.play.moves.size]) {
-    state.game is some(current)
-      and (current.play.has_hit(was.play, action)
-        or (current.is_paused and current.play.stands_as(was.play)))
-  }
-
-  // If a hold-up pauses the song, the key that ends it can't resume, restart or leave the song.
-  claim if old state.game is some(was)
-      and not was.is_paused
-      and not was.play.is_over()
-      and (elapsed > 1s or (elapsed > 150ms and not was.play.can_wait(elapsed))) {
-    state.game is some(current) and current.is_paused and current.play.stands_as(was.play)
-  }
-
-  // Enter and Esc leave a warning up until it has been drawn, and the rest of its second has
-  // passed.
-  claim if old state.game is some(was)
-      and was.has_unread_warning()
-      and (not was.is_warning_drawn or elapsed < was.unread_for)
-      and key is :enter | :escape {
-    state.game is some(current)
-      and current.has_unread_warning()
-      and current.has_read_for(elapsed, was)
-  }
-
-  // No key in practice sets or changes a best score, or carries a beat over into a real round.
-  claim if old state.game is some(was) and was.is_practice() {
-    identical(state.best_by_song, old state.best_by_song) and is_practice_or_unplayed(state.game)
-  }
-
-  was_paused = state.is_paused()
-  state.advance_to(now)
-  lowered: Key = if key is :char(letter) { :char(letter.lower_ascii()) } else { key }
-
-  // If catching up has paused the song, the key was meant for the song, and can't end that pause.
-  if state.is_paused() and not was_paused and lowered is not :char('b' | 'q') { return }
-  handle_key(edit state, lowered)
-}
-
-spec fn is_practice_or_unplayed(game: Game?) -> Bool {
-  current = game else return true
-  current.is_practice() or current.play.moves.is_empty()
-}
-
-fn handle_key(edit state: App, key: Key) {
-  // In a pause, only starting again, leaving or going back in practice can disturb the game.
-  claim if old state.game is some(was)
-      and was.is_paused
-      and key is not :char('r' | 't' | 'm')
-      and not (was.is_practice() and key is :char('b')) {
-    state.game is some(now)
-      and now.unread_for >= was.unread_for
-      and if was.is_practice() and key is :char('-' | '+' | '=') {
-        now.play.is_retimed_from(was.play)
-      } else {
-        now.play.stands_as(was.play)
-      }
-  }
-
-  claim state.clock == old state.clock and identical(state.best_by_song, old state.best_by_song)
-  claim if old state.game is some(was) and was.has_unread_warning() and key is :enter | :escape {
-    state.game == old state.game
-  }
-
-  claim if (old state).is_paused() and (old state).is_waking() { state.game == old state.game }
-  claim if old state.game is some(was) and was.is_practice() { is_practice_or_unplayed(state.game) }
-  claim if old state.game is some(was)
-      and not was.is_paused
-      and was.play.is_on_beat_after(0s)
-      and action_for(key) is some(action)
-      and fits(action, was.play.round.beats[was.play.moves.size]) {
-    state.game is some(now)
-      and now.warns_in_time(was)
-      and now.is_practice() == was.is_practice()
-      and now.play.has_hit(was.play, action)
-      and now.play.time == was.play.time
-  }
-
-  if key is :char('q') { return ui.quit() }
-  is_waking = state.is_waking()
-  edit current = state.game else return handle_menu_key(edit state, key)
-  match current.phase() {
-    :paused | :results(_) if is_waking => {}  // The player hasn't seen this screen yet.
-    :song | :paused | :results(_) if key is :char('b') => current.go_back()
-    :song if key is :escape | :enter => current.pause()
-    :song => if action_for(key) is some(action) { current.press(action) }
-    :paused if key is :escape | :enter => if not current.has_unread_warning() { current.resume() }
-    :paused if key is :char('-') => state.change_speed(-speed_step)
-    :paused if key is :char('+' | '=') => state.change_speed(speed_step)
-    :paused => handle_leaving_key(edit state, key)
-    :pouring(_) => {}
-    :results(_) if key is :char('a') => current.shows_answer = true
-    :results(_) if key is :enter and current.is_practice() => state.play_for_real()
-    :results(score) if key is :enter => {
-      if state.earns_next_song(score) { state.select(1) }
-      state.deal()
-    }
-    :results(_) => handle_leaving_key(edit state, key)
-  }
-}
-
-fn handle_leaving_key(edit state: App, key: Key) {
-  match key {
-    :char('r') => state.retry()
-    :char('t') => state.practice()
-    :char('m') | :escape => state.game = none
-    else => {}
-  }
-}
-
-fn handle_menu_key(edit state: App, key: Key) {
-  match key {
-    :up => state.select(-1)
-    :down => state.select(1)
-    :enter | :char(' ') => state.deal()
-    :char('t') => {
-      state.deal()
-      state.practice()
-    }
-    else => {}
-  }
-}
 
 // Draws on a stage of a fixed size, in the middle of the terminal.
 fn draw(edit frame: Frame, state: App) {

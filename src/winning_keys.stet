@@ -1,5 +1,5 @@
 // The proof that every round can be won at the keyboard. The program never calls this.
-part of view
+part of controls
 
 import ./circle { Move }
 import ./pour
@@ -48,8 +48,8 @@ spec fn is_winning(
     and every grade in play.tally.grades { grade.points > 0 }
 }
 
-// Plays any round of any song by its winning keys, through the calls that `show` makes for a frame
-// and for a key. It wins wherever each key falls in its window, and however the frames fall.
+// Plays any round of any song by its winning keys, through the calls that `view.show` makes for a
+// frame and for a key. It wins wherever each key falls in its window, and however the frames fall.
 pub fn wins_with_keys(
   take state: App,
   song: Song,
