@@ -19,9 +19,8 @@ test "arrows and capitals make choices too" {
   expect player.sees("streak 8") and player.game().play.moves[7].trick.name == trick
 }
 
-test "the help names the keys, and the down arrow claps too" {
+test "the down arrow claps too" {
   var player = Player.in_song(0)
-  expect player.sees("Space clap   F flip   P pass   S swap hands   Enter pause   Q quit")
   player.wait_for_beat()
   player.press("\x1b[B")
   expect player.sees("PERFECT!")

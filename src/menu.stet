@@ -55,11 +55,4 @@ pub fn draw(edit frame: Frame, state: App) {
       frame.put(51, 17 + index, "{results.stars(best)} {best.total()}", bold(paint.lemon))
     }
   }
-
-  paint.key_help(edit frame, [
-    ("↑↓", "choose a song"),
-    ("Enter", "play"),
-    ("T", "practice"),
-    ("Q", "quit"),
-  ])
 }

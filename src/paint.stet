@@ -26,13 +26,3 @@ pub fn clear(edit frame: Frame) {
 pub fn centered(edit frame: Frame, middle: Int, row: Int, text: Str, style: Style) {
   frame.put(middle - text.char_count() / 2, row, text, style)
 }
-
-// Lists keys, and what each does, along the bottom row.
-pub fn key_help(edit frame: Frame, keys: [(Str, Str)]) {
-  var column = 1
-  for (key, meaning) in keys {
-    frame.put(column, rows - 1, key, bold(white))
-    frame.put(column + key.char_count() + 1, rows - 1, meaning, ink(gray))
-    column += key.char_count() + meaning.char_count() + 4
-  }
-}

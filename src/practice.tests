@@ -10,12 +10,9 @@ fn beat_ms(player: Player, beat: Size = 0) -> Int {
   (times[beat + 1] - times[beat] + 500us).ms()
 }
 
-fn key_help(player: Player) -> Text { player.reads(1, 23, 79).trim() }
-
 test "T practices the round that Enter would have dealt, and leaves the later deals alone" {
   (song, key) = (each(0..songs.all.size), each("t", "T"))
   var player = Player.new(3), real = Player.in_song(song, seed: 3)
-  expect key_help(player) == "↑↓ choose a song   Enter play   T practice   Q quit"
   player.press("\x1b[B".repeat(song) + key)
   expect player.game().play.round == real.game().play.round
   expect player.sees("PRACTICE at 70% speed") and not real.sees("PRACTICE")
@@ -84,25 +81,6 @@ test "T or R in a pause or at the results starts a round that isn't lost from th
   player.press(key)
   fresh = Player.in_practice(0)
   expect player.screen == fresh.screen and player.game().play == fresh.game().play
-}
-
-test "each screen of a game lists its keys" {
-  var real = Player.in_song(0), player = Player.in_practice(0)
-  expect key_help(player)
-    == "Space clap   F flip   P pass   S swap hands   B back   Enter pause   Q quit"
-  player.press("\r")
-  expect key_help(player)
-    == "Enter resume   B back   -/+ speed   R restart   T practice   M menu   Q quit"
-  player.press("\r")
-  player.perform(32)
-  player.wait(1s)
-  expect key_help(player) == "Q quit"
-  player.wait(5s)
-  expect key_help(player)
-    == "Enter for real   B back   R restart   T practice   A answer   M menu   Q quit"
-  real.wait(1m)
-  expect key_help(real)
-    == "Enter new round   R retry   T practice   A show an answer   M menu   Q quit"
 }
 
 test "the speed moves by ten points in a pause, from 50% to 100%, and is remembered" {

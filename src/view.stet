@@ -5,10 +5,12 @@ import ./app { App }
 import ./circle { seat_count }
 import ./controls
 import ./game { Game }
+import ./key_help
 import ./lane
 import ./menu
 import ./paint
 import ./panels
+import ./pause
 import ./results
 import ./scene
 
@@ -52,15 +54,16 @@ fn draw(edit frame: Frame, state: App) {
   var stage = Frame.new((paint.columns, paint.rows))
   paint.clear(edit stage)
   if state.game is some(current) {
-    draw_game(edit stage, state, current)
+    draw_game(edit stage, current)
   } else {
     menu.draw(edit stage, state)
   }
 
+  key_help.draw(edit stage, state)
   frame.put_frame((frame.columns - paint.columns) / 2, (frame.rows - paint.rows) / 2, stage)
 }
 
-fn draw_game(edit stage: Frame, state: App, current: Game) {
+fn draw_game(edit stage: Frame, current: Game) {
   lane.draw_figures(edit stage, current)
   match current.phase() {
     :song => {
@@ -69,18 +72,7 @@ fn draw_game(edit stage: Frame, state: App, current: Game) {
       panels.draw_forecast(edit stage, current)
       lane.draw(edit stage, current)
     }
-    :paused => {
-      paint.centered(edit stage, paint.columns / 2, 11, "  P A U S E D  ", paint.badge(paint.lemon))
-      if current.warning() is some(loss) {
-        paint.centered(
-          edit stage,
-          paint.columns / 2,
-          13,
-          results.explain(loss),
-          paint.bold(paint.bad),
-        )
-      }
-    }
+    :paused => pause.draw(edit stage, current)
     :pouring(seat) => {
       scene.draw_pour(edit stage, current.play.circle, seat)
       stage.put(panels.left, 9, "Here comes the lemonade…", paint.bold(paint.lemon))
@@ -89,41 +81,5 @@ fn draw_game(edit stage: Frame, state: App, current: Game) {
       scene.draw_pour(edit stage, current.play.circle, seat_count)
       results.draw(edit stage, current)
     }
-  }
-
-  paint.key_help(edit stage, keys_for(state, current) + [("Q", "quit")])
-}
-
-// Returns the keys that work on the game's screen, besides Q, and what each does.
-fn keys_for(state: App, current: Game) -> List<(Str, Str)> {
-  hands = [("Space", "clap"), ("F", "flip"), ("P", "pass"), ("S", "swap hands")]
-  back = ("B", "back")
-  practice = ("T", "practice")
-  menu_key = ("M", "menu")
-  match (current.phase(), current.is_practice()) {
-    (:song, false) => hands + [("Enter", "pause")]
-    (:song, true) => hands + [back, ("Enter", "pause")]
-    (:paused, false) => [("Enter", "resume"), ("R", "retry"), practice, menu_key]
-    (:paused, true) => [
-      ("Enter", "resume"),
-      back,
-      ("-/+", "speed"),
-      ("R", "restart"),
-      practice,
-      menu_key,
-    ]
-    (:pouring(_), _) => []
-    (:results(score), false) => {
-      onward = if state.earns_next_song(score) { "next song" } else { "new round" }
-      [("Enter", onward), ("R", "retry"), practice, ("A", "show an answer"), menu_key]
-    }
-    (:results(_), true) => [
-      ("Enter", "for real"),
-      back,
-      ("R", "restart"),
-      practice,
-      ("A", "answer"),
-      menu_key,
-    ]
   }
 }
