@@ -2,14 +2,13 @@
 import random { Rng }
 import ./forecast
 import ./game { Game }
-import ./hold_ups { is_interruption, time_to_wake }
+import ./hold_ups { is_interruption }
 import ./pour { Score }
 import ./songs { Speed }
 
 pub type App {
   rng: Rng,
   pub readonly clock: Duration = 0s,
-  woke_at: Duration? = none,  // when the last hold-up ended
   pub readonly selected: Size = 0,
   pub readonly best_by_song: Map<Size, Score> = Map(),
   practice_speed: Speed = 70,
@@ -62,10 +61,7 @@ pub fn App.leave_screen(edit self) {
   if edit @game is some(current) { current.leave_screen() }
 }
 
-// Returns whether a key that's read now was typed while the program was held up.
-pub fn App.is_waking(self) -> Bool { @woke_at is some(woke) and @clock - woke < time_to_wake }
-
-// Catches up with `now`, which is how long the program has been running.
+// Catches up with `now`, which is the time on the keyboard's clock.
 pub fn App.advance_to(edit self, now: Duration) {
   // Neither a pause nor being held up for over 150 ms costs a beat.
   claim if old @game is some(was) and (was.is_paused or now - old @clock > 150ms) {
@@ -91,7 +87,7 @@ pub fn App.advance_to(edit self, now: Duration) {
       and not was.is_paused
       and not was.play.is_over()
       and (elapsed > 1s or (elapsed > 150ms and not was.play.can_wait(elapsed))) {
-    @is_paused() and @is_waking()
+    @game is some(current) and current.is_paused and current.is_waking()
   }
 
   // A shorter gap never pauses a real round, and nor does any gap after its last beat.
@@ -114,12 +110,15 @@ pub fn App.advance_to(edit self, now: Duration) {
   claim (old @game is some(was) and not was.is_practice())
     or identical(@best_by_song, old @best_by_song)
 
-  if edit @game is some(held) and held.is_moving() and is_interruption(now - @clock, held.play) {
-    held.pause()
-    @woke_at = now
+  gap = now - @clock
+  if edit @game is some(current) {
+    if current.is_moving() and is_interruption(gap, current.play) {
+      current.interrupt(gap)
+    } else {
+      current.advance(gap)
+    }
   }
 
-  if edit @game is some(current) { current.advance(now - @clock) }
   @clock = now
   if @game is some(current) and not current.is_practice() and current.phase() is :results(score) {
     @record(score)

@@ -6,6 +6,7 @@ import extra/tui { Key }
 import ./app { App }
 import ./game { Game }
 import ./performance { Action, fits }
+import ./waits { Cause }
 
 const speed_step = 10
 
@@ -15,6 +16,20 @@ table action_for(key: Key) -> Action? {
   :char('p') or :right => :pass
   :char('s') or :left  => :swap
   else                 => none
+}
+
+// Whether a key is dropped, though the screen has a use for it. `has_just_paused` says that the
+// song paused while catching up to this very key.
+table is_ignored(waiting_for: Cause?, has_just_paused: Bool, key: Key) -> Bool {
+  _              | _    | :char('q')        => false
+  // The key piled up in the hold-up, before the player had seen this screen.
+  some(:hold_up) | _    | _                 => true
+  // The key was meant for the song, where B would have gone back too.
+  _              | true | :char('b')        => false
+  _              | true | _                 => true
+  // The player may be reaching for pause, and hasn't had time to read.
+  some(:warning) | _    | :enter or :escape => true
+  _              | _    | _                 => false
 }
 
 // A key is judged by when it came, and not by the last frame.
@@ -59,7 +74,7 @@ pub fn press_key(edit state: App, key: Key, now: Duration) {
   // passed.
   claim if old state.game is some(was)
       and was.has_unread_warning()
-      and (not was.is_warning_drawn or elapsed < was.unread_for)
+      and (not was.is_warning_drawn() or elapsed < was.unread_for())
       and key is :enter | :escape {
     state.game is some(current)
       and current.has_unread_warning()
@@ -74,10 +89,7 @@ pub fn press_key(edit state: App, key: Key, now: Duration) {
   was_paused = state.is_paused()
   state.advance_to(now)
   lowered: Key = if key is :char(letter) { :char(letter.lower_ascii()) } else { key }
-
-  // If catching up has paused the song, the key was meant for the song, and can't end that pause.
-  if state.is_paused() and not was_paused and lowered is not :char('b' | 'q') { return }
-  handle_key(edit state, lowered)
+  handle_key(edit state, lowered, has_just_paused: state.is_paused() and not was_paused)
 }
 
 spec fn is_practice_or_unplayed(game: Game?) -> Bool {
@@ -85,14 +97,14 @@ spec fn is_practice_or_unplayed(game: Game?) -> Bool {
   current.is_practice() or current.play.moves.is_empty()
 }
 
-fn handle_key(edit state: App, key: Key) {
+fn handle_key(edit state: App, key: Key, has_just_paused: Bool) {
   // In a pause, only starting again, leaving or going back in practice can disturb the game.
   claim if old state.game is some(was)
       and was.is_paused
       and key is not :char('r' | 't' | 'm')
       and not (was.is_practice() and key is :char('b')) {
     state.game is some(now)
-      and now.unread_for >= was.unread_for
+      and now.unread_for() >= was.unread_for()
       and if was.is_practice() and key is :char('-' | '+' | '=') {
         now.play.is_retimed_from(was.play)
       } else {
@@ -105,10 +117,11 @@ fn handle_key(edit state: App, key: Key) {
     state.game == old state.game
   }
 
-  claim if (old state).is_paused() and (old state).is_waking() { state.game == old state.game }
+  claim if old state.game is some(was) and was.is_waking() { state.game == old state.game }
   claim if old state.game is some(was) and was.is_practice() { is_practice_or_unplayed(state.game) }
   claim if old state.game is some(was)
       and not was.is_paused
+      and not has_just_paused
       and was.play.is_on_beat_after(0s)
       and action_for(key) is some(action)
       and fits(action, was.play.round.beats[was.play.moves.size]) {
@@ -119,15 +132,14 @@ fn handle_key(edit state: App, key: Key) {
       and now.play.time == was.play.time
   }
 
+  if is_ignored(state.game?.wait?.cause, has_just_paused, key) { return }
   if key is :char('q') { return ui.quit() }
-  is_waking = state.is_waking()
   edit current = state.game else return handle_menu_key(edit state, key)
   match current.phase() {
-    :paused | :results(_) if is_waking => {}  // The player hasn't seen this screen yet.
     :song | :paused | :results(_) if key is :char('b') => current.go_back()
     :song if key is :escape | :enter => current.pause()
     :song => if action_for(key) is some(action) { current.press(action) }
-    :paused if key is :escape | :enter => if not current.has_unread_warning() { current.resume() }
+    :paused if key is :escape | :enter => current.resume()
     :paused if key is :char('-') => state.change_speed(-speed_step)
     :paused if key is :char('+' | '=') => state.change_speed(speed_step)
     :paused => handle_leaving_key(edit state, key)

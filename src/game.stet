@@ -1,17 +1,16 @@
 // A performance as the screen presents it, with the clock that its animations follow.
 import ./circle { seat_count }
-import ./hold_ups { longest_frame, time_to_wake }
 import ./losses { Loss }
 import ./performance { Action, Performance, fits }
 import ./pour { Score }
 import ./rounds { Round }
 import ./songs { Help, Song, Speed, bar_size, full_speed }
+import ./waits { Wait }
 
 // The quiet between the last beat and the first pour.
 const suspense = 900ms
 const time_per_pour = 650ms
 const time_to_get_ready = 2s
-const time_to_read = 1s
 
 pub type Phase =
   | song
@@ -34,8 +33,7 @@ pub type Game {
   pub readonly practice: Practice? = none,  // none in a real round
   pub readonly since_move: Duration = 0s,
   pub readonly is_paused: Bool = false,
-  pub readonly unread_for: Duration = 0s,  // how much longer a new warning has to be on the screen
-  pub readonly is_warning_drawn: Bool = false,
+  pub readonly wait: Wait? = none,  // while some keys are being ignored
   pub shows_answer: Bool = false,
 }
   // While the game is paused, nothing moves a cup or changes the timing.
@@ -44,8 +42,9 @@ pub type Game {
   }
   // Practice always knows whether, and where, the round has been lost.
   claim if @practice is some(practice) { losses.describes(practice.loss, @play) }
-  // The song doesn't go on while a warning still has to be read.
-  claim @unread_for == 0s or (@is_paused and not @play.is_over())
+  // No key is ignored while there's a beat to hit, and the song waits for a warning to be read.
+  claim if @wait is not none { @is_paused or @play.is_over() }
+  claim if @wait?.cause == :warning { @is_paused and not @play.is_over() }
   // Practice never turns into a real round.
   claim every method { (@practice is none) == (old @practice is none) }
 
@@ -80,7 +79,18 @@ pub fn Game.speed(self) -> Speed { @practice?.speed else full_speed }
 // Returns the loss that the player has been warned of. A real round gives no warning.
 pub fn Game.warning(self) -> Loss? { (try @practice).loss }
 
-pub fn Game.has_unread_warning(self) -> Bool { @unread_for > 0s }
+pub fn Game.has_unread_warning(self) -> Bool { @wait?.cause == :warning }
+
+// How much longer a new warning has to be on the screen.
+pub spec fn Game.unread_for(self) -> Duration {
+  if @wait is some(wait) and wait.cause is :warning { wait.left } else { 0s }
+}
+
+pub spec fn Game.is_warning_drawn(self) -> Bool {
+  @wait is some(wait) and wait.cause is :warning and wait.is_running
+}
+
+pub spec fn Game.is_waking(self) -> Bool { @wait?.cause == :hold_up }
 
 // Practice shows where each choice leads, in every song.
 pub fn Game.help(self) -> Help {
@@ -93,7 +103,7 @@ pub spec fn Game.warns_in_time(self, earlier: Game) -> Bool {
   if earlier.warning() is none and @warning() is some(loss) {
     @play.moves.size == loss.beat + 1
       and @is_paused == not @play.is_over()
-      and if @is_paused { @unread_for == 1s and not @is_warning_drawn }
+      and if @is_paused { @unread_for() == 1s and not @is_warning_drawn() }
   } else {
     @is_paused == earlier.is_paused
   }
@@ -101,10 +111,10 @@ pub spec fn Game.warns_in_time(self, earlier: Game) -> Bool {
 
 // Whether a warning's second has run down by `elapsed` at most, and only if it had been drawn.
 pub spec fn Game.has_read_for(self, elapsed: Duration, earlier: Game) -> Bool {
-  if earlier.is_warning_drawn and elapsed > 0s {
-    if earlier.unread_for > elapsed { @unread_for == earlier.unread_for - elapsed }
+  if earlier.is_warning_drawn() and elapsed > 0s {
+    if earlier.unread_for() > elapsed { @unread_for() == earlier.unread_for() - elapsed }
   } else {
-    @unread_for == earlier.unread_for
+    @unread_for() == earlier.unread_for()
   }
 }
 
@@ -115,7 +125,8 @@ pub fn Game.advance(edit self, elapsed: Duration) {
     @play.stands_as(old @play) and @play.time == old @play.time + elapsed
   }
 
-  if @is_paused { return @read_warning(elapsed) }
+  if @wait is some(wait) { @wait = wait.after(elapsed) }
+  if @is_paused { return }
   played = @play.moves.size
   spec earlier = @play
   @play.advance(elapsed)
@@ -123,20 +134,6 @@ pub fn Game.advance(edit self, elapsed: Duration) {
   @since_move = if @play.moves.size > played { 0s } else { @since_move + elapsed }
   if edit @practice is some(practice) and practice.notice_loss(@play, played) is some(loss) {
     @stop_at(loss)
-  }
-}
-
-// The clock stands still until the terminal has taken a frame. So a warning is on the screen by the
-// time that the clock next moves, though perhaps only just.
-fn Game.read_warning(edit self, elapsed: Duration) {
-  if not @has_unread_warning() or elapsed <= 0s { return }
-  if not @is_warning_drawn {
-    @is_warning_drawn = true
-  } else if elapsed < @unread_for {
-    @unread_for -= elapsed
-  } else {
-    // The keys that piled up in a hold-up may have been typed before the second was over.
-    @unread_for = if elapsed > longest_frame { time_to_wake } else { 0s }
   }
 }
 
@@ -171,11 +168,11 @@ fn Game.stop_at(edit self, loss: Loss) {
   claim @play.is_back_at(was, loss.beat + 1) and @play.beat_times == was.beat_times
   claim if was.moves.size == loss.beat + 1 and was.is_just_after_beat() { @play == was }
   claim @practice == old @practice and @is_paused == not @play.is_over()
-  claim if @is_paused { @unread_for == 1s and not @is_warning_drawn }
+  claim if @is_paused { @unread_for() == 1s and not @is_warning_drawn() }
 
   @play.go_back_to(loss.beat + 1)
-  @pause()
-  if @is_paused { (@unread_for, @is_warning_drawn) = (time_to_read, false) }
+  @is_paused = not @play.is_over()
+  @wait = if @is_paused { Wait.for_warning() } else { none }
 }
 
 pub fn Game.pause(edit self) {
@@ -185,19 +182,26 @@ pub fn Game.pause(edit self) {
   @is_paused = not @play.is_over()
 }
 
+// Takes the place of `advance` for a hold-up that the song can't play through. The pour goes on.
+pub fn Game.interrupt(edit self, elapsed: Duration) {
+  @pause()
+  @advance(elapsed)
+  @wait = Wait.for_waking(:hold_up)
+}
+
 // Nobody can play a song, or read a warning, that isn't on the screen.
 pub fn Game.leave_screen(edit self) {
-  claim @unread_for == old @unread_for and not @is_warning_drawn
+  claim @unread_for() == (old self).unread_for() and not @is_warning_drawn()
 
   @pause()
-  @is_warning_drawn = false
+  if edit @wait is some(wait) { wait.leave_screen() }
 }
 
 pub fn Game.resume(edit self) {
   claim @play.stands_as(old @play) and not @is_paused
   claim if @play.next_beat_time() is some(due) { @play.time <= due - 2s }
 
-  (@is_paused, @unread_for, @is_warning_drawn) = (false, 0s, false)
+  (@is_paused, @wait) = (false, none)
   @play.lead_in(time_to_get_ready)
 }
 
@@ -236,7 +240,7 @@ fn Game.replay_bar_of(edit self, beat: Size) {
   @play.go_back_to(beat - beat % bar_size)
   if edit @practice is some(practice) { practice.loss = losses.find(@play) }
   @since_move = time_to_get_ready  // The move before this bar isn't acted out again.
-  @shows_answer = false
+  (@shows_answer, @wait) = (false, none)
   @resume()
 }
 

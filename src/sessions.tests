@@ -72,8 +72,8 @@ pub fn Player.wait(edit self, time: Duration) {
 // while a warning is being read.
 fn Player.longest_step(self) -> Duration {
   current = @state.game else return 500ms
-  if current.has_unread_warning() {
-    return if current.is_warning_drawn { 150ms } else { 18ms }
+  if current.wait is some(wait) and wait.cause is :warning {
+    return if wait.is_running { 150ms } else { 18ms }
   }
 
   due = current.play.next_beat_time() else return 500ms
