@@ -1,4 +1,5 @@
-// A performance as the screen presents it, with the clock that its animations follow.
+// A real round or practice, from the count-in to the results: its pauses, practice's warning and
+// going back, and the clock that the animations and the pour follow.
 import ./circle { seat_count }
 import ./losses { Loss }
 import ./performance { Action, Performance, fits }
@@ -18,14 +19,13 @@ pub type Phase =
   | pouring(Int)  // at this seat
   | results(Score)
 
-pub data Practice { speed: Speed, loss: Loss? = none }
-
-// Catches up with the beats from `first` on, and returns the loss if one of them brought it.
-fn Practice.notice_loss(edit self, play: Performance, first: Size) -> Loss? {
-  if @loss is not none or not play.round.beats[first..play.moves.size].has(:choice) { return none }
-  @loss = losses.find(play)
-  @loss
+pub data Practice {
+  speed: Speed,
+  loss: Loss? = none,  // what the player is warned of, until that choice is undone
 }
+
+// What moves a song on.
+type Event = time(Duration) | key(Action)
 
 pub type Game {
   pub readonly song: Song,
@@ -127,14 +127,8 @@ pub fn Game.advance(edit self, elapsed: Duration) {
 
   if @wait is some(wait) { @wait = wait.after(elapsed) }
   if @is_paused { return }
-  played = @play.moves.size
-  spec earlier = @play
-  @play.advance(elapsed)
-  proof if @practice is some(practice) { losses.stays_true(practice.loss, earlier, @play) }
-  @since_move = if @play.moves.size > played { 0s } else { @since_move + elapsed }
-  if edit @practice is some(practice) and practice.notice_loss(@play, played) is some(loss) {
-    @stop_at(loss)
-  }
+  @since_move += elapsed
+  @play_on(:time(elapsed))
 }
 
 pub fn Game.press(edit self, action: Action) {
@@ -148,19 +142,37 @@ pub fn Game.press(edit self, action: Action) {
     @play.has_hit(was, action) and @play.time == was.time
   }
 
-  if @is_paused { return }
-  played = @play.moves.size
-  spec earlier = @play
-  @play.press(action)
-  proof if @practice is some(practice) { losses.stays_true(practice.loss, earlier, @play) }
-  if @play.moves.size > played { @since_move = 0s }
-  if edit @practice is some(practice) and practice.notice_loss(@play, played) is some(loss) {
-    proof losses.comes_after(loss, earlier, @play)
-    @stop_at(loss)
-  }
+  if not @is_paused { @play_on(:key(action)) }
 }
 
-// One long frame can miss the beats after a choice too, and those are given back.
+// Moves the song on, and stops it if that has lost a round of practice.
+fn Game.play_on(edit self, event: Event) {
+  require not @is_paused
+
+  claim @warns_in_time(old self)
+
+  played = @play.moves.size
+  spec earlier = @play
+  match event {
+    :time(elapsed) => @play.advance(elapsed)
+    :key(action) => @play.press(action)
+  }
+
+  if @play.moves.size > played { @since_move = 0s }
+  edit practice = @practice else return
+  proof losses.stays_true(practice.loss, earlier, @play)
+  if practice.loss is not none or not @play.round.beats[played..@play.moves.size].has(:choice) {
+    return
+  }
+
+  practice.loss = losses.find(@play)
+  loss = practice.loss else return
+  proof losses.comes_after(loss, earlier, @play)
+  @stop_at(loss)
+}
+
+// Gives back any beats that were missed after the losing choice. App never takes a step that long,
+// but `advance` accepts one, so that `warns_in_time` holds whatever the limits of a hold-up are.
 fn Game.stop_at(edit self, loss: Loss) {
   require @warning() == loss
 
