@@ -5,7 +5,7 @@ import extra/term_ui as ui
 import extra/tui { Key }
 import ./app { App }
 import ./game { Game }
-import ./performance { Action, fits }
+import ./performance { Action }
 import ./waits { Cause }
 
 const speed_step = 10
@@ -42,7 +42,7 @@ pub fn press_key(edit state: App, key: Key, now: Duration) {
       and elapsed <= 1s
       and was.play.is_on_beat_after(elapsed)
       and action_for(key) is some(action)
-      and fits(action, was.play.round.beats[was.play.moves.size]) {
+      and was.play.asks_for(action) {
     state.game is some(current)
       and current.warns_in_time(was)
       and current.is_practice() == was.is_practice()
@@ -56,7 +56,7 @@ pub fn press_key(edit state: App, key: Key, now: Duration) {
       and was.play.next_beat_time() is some(due)
       and was.play.time <= due <= was.play.time + elapsed
       and action_for(key) is some(action)
-      and fits(action, was.play.round.beats[was.play.moves.size]) {
+      and was.play.asks_for(action) {
     state.game is some(current)
       and (current.play.has_hit(was.play, action)
         or (current.is_paused and current.play.stands_as(was.play)))
@@ -124,7 +124,7 @@ fn handle_key(edit state: App, key: Key, has_just_paused: Bool) {
       and not has_just_paused
       and was.play.is_on_beat_after(0s)
       and action_for(key) is some(action)
-      and fits(action, was.play.round.beats[was.play.moves.size]) {
+      and was.play.asks_for(action) {
     state.game is some(now)
       and now.warns_in_time(was)
       and now.is_practice() == was.is_practice()

@@ -2,7 +2,7 @@
 // going back, and the clock that the animations and the pour follow.
 import ./circle { seat_count }
 import ./losses { Loss }
-import ./performance { Action, Performance, fits }
+import ./performance { Action, Performance }
 import ./pour { Score }
 import ./rounds { Round }
 import ./songs { Help, Song, Speed, bar_size, full_speed }
@@ -136,9 +136,7 @@ pub fn Game.press(edit self, action: Action) {
 
   spec was = old @play
   claim if was.forgives(action) { self == old self }
-  claim if not old @is_paused
-      and was.is_on_beat_after(0s)
-      and fits(action, was.round.beats[was.moves.size]) {
+  claim if not old @is_paused and was.is_on_beat_after(0s) and was.asks_for(action) {
     @play.has_hit(was, action) and @play.time == was.time
   }
 

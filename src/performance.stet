@@ -115,11 +115,16 @@ pub spec fn Performance.forgives(self, action: Action) -> Bool {
   hit = @last_hit else return false
   hit.action == action
     and @time - hit.time <= 250ms
-    and not (@is_on_beat_after(0s) and fits(action, @round.beats[@moves.size]))
+    and not (@is_on_beat_after(0s) and @asks_for(action))
+}
+
+// Whether this is a right action for the next beat.
+pub spec fn Performance.asks_for(self, action: Action) -> Bool {
+  @moves.size < @round.beats.size and fits(action, @round.beats[@moves.size])
 }
 
 // Whether this is one of the actions that a beat asks for.
-pub spec fn fits(action: Action, beat: Beat) -> Bool {
+spec fn fits(action: Action, beat: Beat) -> Bool {
   :fixed(move) = beat else return action is not :clap
   (action, move.step) is (:clap, :clap) | (:flip, :flip) | (:pass, :pass)
 }
@@ -201,51 +206,49 @@ pub fn Performance.go_back_to(edit self, count: Size) {
 }
 
 pub fn Performance.press(edit self, action: Action) {
-  // A key plays one beat at most, and a choice is a flip or a swap just if that was the key.
-  spec at = old @moves.size
-  claim at <= @moves.size <= at + 1 and @moves[..at] == old @moves
+  spec was = old self
+  spec at = was.moves.size
+
+  // A key plays one beat at most, and takes no time.
+  claim at <= @moves.size <= at + 1 and @moves[..at] == was.moves and @time == was.time
+
+  // It plays a beat just if it's on time, and is neither a double tap nor a clap on a choice.
+  claim (@moves.size > at)
+    == (was.is_on_beat_after(0s)
+      and not was.forgives(action)
+      and not (action is :clap and @round.beats[at] is :choice))
+
+  // A key that plays a beat isn't a stray. The right one is graded by its time.
+  claim if @moves.size > at { @tally.strays == was.tally.strays and @is_just_after_beat() }
+  claim if @moves.size > at {
+    if was.asks_for(action) {
+      timing.grade(@time - @beat_times[at]) == @tally.grades[at]
+    } else {
+      @tally.grades[at] is :wrong_key
+    }
+  }
+
+  // It makes a choice a flip or a swap just if that was the key.
   claim if @moves.size > at and @round.beats[at] is :choice {
     (@moves[at].trick is :flip) == (action is :flip)
       and (@moves[at].trick is :swap) == (action is :swap)
   }
 
-  // A choice can't be taken back, so only a key that asks for a pass, a flip or a swap uses one up.
-  claim if @moves.size > at and @round.beats[at] is :choice { action is :pass | :flip | :swap }
-
-  // A double tap changes nothing at all, so it can't lengthen its own 250 ms. Each hit starts them.
-  spec was = old self
-  claim if was.forgives(action) { self == was }
+  // If it hits, it starts the 250 ms of a double tap.
   claim if @moves.size > at and @tally.grades[at].points > 0 {
     @last_hit == Hit { action, time: @time }
   }
 
-  // Any other key that's on time plays its beat. The one exception is a clap on a choice.
-  claim (@moves.size > at)
-    == (was.is_on_beat_after(0s)
-      and not was.forgives(action)
-      and not (action is :clap and @round.beats[at] is :choice))
-  claim if @moves.size > at {
-    @tally.strays == was.tally.strays
-      and if fits(action, @round.beats[at]) {
-        timing.grade(@time - @beat_times[at]) == @tally.grades[at]
-      } else {
-        @tally.grades[at] is :wrong_key
-      }
-  }
-
-  claim @time == was.time
-  claim if @moves.size > at { @is_just_after_beat() }
-
-  // Any other key moves no cup, judges no beat and never improves the timing or the streaks. It
-  // counts as a stray, unless it's forgiven, or comes in a lead-in or after the last beat.
+  // A key that plays no beat moves no cup, judges no beat and never improves the timing or a
+  // streak.
   claim if @moves.size == at {
-    self == Performance { ..was, tally: @tally } and @tally.grades == was.tally.grades
+    self == Performance { ..was, tally: @tally }
+      and @tally.grades == was.tally.grades
+      and @tally.percent() <= was.tally.percent()
+      and @tally.best_streak == was.tally.best_streak
   }
 
-  claim if @moves.size == at {
-    @tally.percent() <= was.tally.percent() and @tally.best_streak == was.tally.best_streak
-  }
-
+  // It counts as a stray, unless it's forgiven, or comes in a lead-in or after the last beat.
   claim if @moves.size == at {
     if was.forgives(action) or was.is_leading_in or was.is_over() {
       @tally == was.tally
@@ -253,6 +256,9 @@ pub fn Performance.press(edit self, action: Action) {
       @tally.strays == was.tally.strays + 1 and @tally.streak == 0
     }
   }
+
+  // A double tap changes nothing at all, so it can't lengthen its own 250 ms.
+  claim if was.forgives(action) { self == was }
 
   due = @next_beat_time() else return
   beat = @round.beats[@moves.size]
