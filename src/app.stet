@@ -63,14 +63,15 @@ pub fn App.leave_screen(edit self) {
 
 // Catches up with `now`, which is the time on the keyboard's clock.
 pub fn App.advance_to(edit self, now: Duration) {
+  spec elapsed = now - old @clock
+  claim @clock == now
+
   // Neither a pause nor being held up for over 150 ms costs a beat.
-  claim if old @game is some(was) and (was.is_paused or now - old @clock > 150ms) {
+  claim if old @game is some(was) and (was.is_paused or elapsed > 150ms) {
     @game is some(current) and current.play.stands_as(was.play)
   }
 
   // Otherwise the song keeps up with the clock, and a beat stays open for all of its window.
-  spec elapsed = now - old @clock
-  claim @clock == now
   claim if old @game is some(was)
       and not was.is_paused
       and elapsed <= 1s
@@ -83,10 +84,7 @@ pub fn App.advance_to(edit self, now: Duration) {
   }
 
   // A hold-up pauses the song if it's long, or if a window closes in it.
-  claim if old @game is some(was)
-      and not was.is_paused
-      and not was.play.is_over()
-      and (elapsed > 1s or (elapsed > 150ms and not was.play.can_wait(elapsed))) {
+  claim if old @game is some(was) and was.must_pause_for(elapsed) {
     @game is some(current) and current.is_paused and current.is_waking()
   }
 
@@ -97,6 +95,7 @@ pub fn App.advance_to(edit self, now: Duration) {
     @is_paused() == was.is_paused
   }
 
+  // Time never turns practice into a real round, or the other way around.
   claim if old @game is some(was) {
     @game is some(current) and current.is_practice() == was.is_practice()
   }

@@ -1,5 +1,5 @@
 // What each key does on each screen.
-part winning_keys
+part control_terms, winning_keys
 
 import extra/term_ui as ui
 import extra/tui { Key }
@@ -34,51 +34,27 @@ table is_ignored(waiting_for: Cause?, has_just_paused: Bool, key: Key) -> Bool {
 
 // A key is judged by when it came, and not by the last frame.
 pub fn press_key(edit state: App, key: Key, now: Duration) {
-  // While a song plays, a key that fits a beat and comes within its window always hits it.
   spec elapsed = now - old state.clock
   claim state.clock == now
-  claim if old state.game is some(was)
-      and not was.is_paused
-      and elapsed <= 1s
-      and was.play.is_on_beat_after(elapsed)
-      and action_for(key) is some(action)
-      and was.play.asks_for(action) {
-    state.game is some(current)
-      and current.warns_in_time(was)
-      and current.is_practice() == was.is_practice()
-      and current.play.has_hit(was.play, action)
-      and current.play.time == was.play.time + elapsed
+
+  // The right key within a beat's window hits it.
+  claim if old state.game is some(was) and is_right_key(key, was) and is_in_time(elapsed, was) {
+    has_hit(state.game, was, key, elapsed)
   }
 
   // However long a key that came on its beat waits to be read, it hits, or the beat waits for it.
-  claim if old state.game is some(was)
-      and not was.is_paused
-      and was.play.next_beat_time() is some(due)
-      and was.play.time <= due <= was.play.time + elapsed
-      and action_for(key) is some(action)
-      and was.play.asks_for(action) {
-    state.game is some(current)
-      and (current.play.has_hit(was.play, action)
-        or (current.is_paused and current.play.stands_as(was.play)))
+  claim if old state.game is some(was) and is_right_key(key, was) and was.play.is_due_in(elapsed) {
+    has_hit(state.game, was, key, elapsed) or is_paused_at(state.game, was)
   }
 
   // If a hold-up pauses the song, the key that ends it can't resume, restart or leave the song.
-  claim if old state.game is some(was)
-      and not was.is_paused
-      and not was.play.is_over()
-      and (elapsed > 1s or (elapsed > 150ms and not was.play.can_wait(elapsed))) {
-    state.game is some(current) and current.is_paused and current.play.stands_as(was.play)
+  claim if old state.game is some(was) and was.must_pause_for(elapsed) {
+    is_paused_at(state.game, was)
   }
 
-  // Enter and Esc leave a warning up until it has been drawn, and the rest of its second has
-  // passed.
-  claim if old state.game is some(was)
-      and was.has_unread_warning()
-      and (not was.is_warning_drawn() or elapsed < was.unread_for())
-      and key is :enter | :escape {
-    state.game is some(current)
-      and current.has_unread_warning()
-      and current.has_read_for(elapsed, was)
+  // Enter and Esc leave a warning up until it has been drawn, and its second has passed.
+  claim if old state.game is some(was) and was.is_unread_after(elapsed) and is_resume_key(key) {
+    state.game is some(after) and after.has_unread_warning() and after.has_read_for(elapsed, was)
   }
 
   // No key in practice sets or changes a best score, or carries a beat over into a real round.
@@ -92,45 +68,27 @@ pub fn press_key(edit state: App, key: Key, now: Duration) {
   handle_key(edit state, lowered, has_just_paused: state.is_paused() and not was_paused)
 }
 
-spec fn is_practice_or_unplayed(game: Game?) -> Bool {
-  current = game else return true
-  current.is_practice() or current.play.moves.is_empty()
-}
-
 fn handle_key(edit state: App, key: Key, has_just_paused: Bool) {
-  // In a pause, only starting again, leaving or going back in practice can disturb the game.
-  claim if old state.game is some(was)
-      and was.is_paused
-      and key is not :char('r' | 't' | 'm')
-      and not (was.is_practice() and key is :char('b')) {
-    state.game is some(now)
-      and now.unread_for() >= was.unread_for()
-      and if was.is_practice() and key is :char('-' | '+' | '=') {
-        now.play.is_retimed_from(was.play)
-      } else {
-        now.play.stands_as(was.play)
-      }
-  }
-
   claim state.clock == old state.clock and identical(state.best_by_song, old state.best_by_song)
-  claim if old state.game is some(was) and was.has_unread_warning() and key is :enter | :escape {
-    state.game == old state.game
+
+  // The right key within a beat's window hits it.
+  claim if old state.game is some(was) and is_right_key(key, was) and is_in_time(0s, was) {
+    has_just_paused or has_hit(state.game, was, key, 0s)
   }
 
-  claim if old state.game is some(was) and was.is_waking() { state.game == old state.game }
-  claim if old state.game is some(was) and was.is_practice() { is_practice_or_unplayed(state.game) }
-  claim if old state.game is some(was)
-      and not was.is_paused
-      and not has_just_paused
-      and was.play.is_on_beat_after(0s)
-      and action_for(key) is some(action)
-      and was.play.asks_for(action) {
-    state.game is some(now)
-      and now.warns_in_time(was)
-      and now.is_practice() == was.is_practice()
-      and now.play.has_hit(was.play, action)
-      and now.play.time == was.play.time
+  // No key changes the game just after a hold-up, and nor do Enter and Esc at an unread warning.
+  claim if old state.game is some(was) and was.is_waking() { state.game == was }
+  claim if old state.game is some(was) and was.has_unread_warning() and is_resume_key(key) {
+    state.game == was
   }
+
+  // In a pause, only starting again, leaving or going back in practice can disturb the game.
+  claim if old state.game is some(was) and was.is_paused and not gives_up_beats(key, was) {
+    is_undisturbed(state.game, was, key)
+  }
+
+  // No key carries a beat over from practice into a real round.
+  claim if old state.game is some(was) and was.is_practice() { is_practice_or_unplayed(state.game) }
 
   if is_ignored(state.game?.wait?.cause, has_just_paused, key) { return }
   if key is :char('q') { return ui.quit() }

@@ -1,5 +1,7 @@
 // A real round or practice, from the count-in to the results: its pauses, practice's warning and
 // going back, and the clock that the animations and the pour follow.
+part game_terms
+
 import ./circle { seat_count }
 import ./losses { Loss }
 import ./performance { Action, Performance }
@@ -63,7 +65,7 @@ pub fn Game.new_practice(take song: Song, take round: Round, speed: Speed) -> Ga
 pub fn Game.practiced(self, speed: Speed) -> Game {
   claim result.is_practice() and result.speed() == speed and not result.is_paused
   claim result.warning() is none
-  claim result.play.is_back_at(@play, (losses.find(@play)?.beat else 0) / 8 * 8)
+  claim result.play.is_back_at(@play, start_of_bar(losses.find(@play)?.beat else 0))
 
   loss = losses.find(@play) else return Game.new_practice(@song, @play.round, speed)
   var again = Game { song: @song, play: @play, practice: Practice { speed: @speed(), loss } }
@@ -81,41 +83,9 @@ pub fn Game.warning(self) -> Loss? { (try @practice).loss }
 
 pub fn Game.has_unread_warning(self) -> Bool { @wait?.cause == :warning }
 
-// How much longer a new warning has to be on the screen.
-pub spec fn Game.unread_for(self) -> Duration {
-  if @wait is some(wait) and wait.cause is :warning { wait.left } else { 0s }
-}
-
-pub spec fn Game.is_warning_drawn(self) -> Bool {
-  @wait is some(wait) and wait.cause is :warning and wait.is_running
-}
-
-pub spec fn Game.is_waking(self) -> Bool { @wait?.cause == :hold_up }
-
 // Practice shows where each choice leads, in every song.
 pub fn Game.help(self) -> Help {
   if @is_practice() and @song.help is :forecast { :previews } else { @song.help }
-}
-
-// Whether the song has stopped just if practice has a new loss to tell of, and at that very choice.
-// A warning that stops it has all of its second to come.
-pub spec fn Game.warns_in_time(self, earlier: Game) -> Bool {
-  if earlier.warning() is none and @warning() is some(loss) {
-    @play.moves.size == loss.beat + 1
-      and @is_paused == not @play.is_over()
-      and if @is_paused { @unread_for() == 1s and not @is_warning_drawn() }
-  } else {
-    @is_paused == earlier.is_paused
-  }
-}
-
-// Whether a warning's second has run down by `elapsed` at most, and only if it had been drawn.
-pub spec fn Game.has_read_for(self, elapsed: Duration, earlier: Game) -> Bool {
-  if earlier.is_warning_drawn() and elapsed > 0s {
-    if earlier.unread_for() > elapsed { @unread_for() == earlier.unread_for() - elapsed }
-  } else {
-    @unread_for() == earlier.unread_for()
-  }
 }
 
 pub fn Game.advance(edit self, elapsed: Duration) {
@@ -178,7 +148,7 @@ fn Game.stop_at(edit self, loss: Loss) {
   claim @play.is_back_at(was, loss.beat + 1) and @play.beat_times == was.beat_times
   claim if was.moves.size == loss.beat + 1 and was.is_just_after_beat() { @play == was }
   claim @practice == old @practice and @is_paused == not @play.is_over()
-  claim if @is_paused { @unread_for() == 1s and not @is_warning_drawn() }
+  claim if @is_paused { @has_new_warning() }
 
   @play.go_back_to(loss.beat + 1)
   @is_paused = not @play.is_over()
@@ -194,6 +164,8 @@ pub fn Game.pause(edit self) {
 
 // Takes the place of `advance` for a hold-up that the song can't play through. The pour goes on.
 pub fn Game.interrupt(edit self, elapsed: Duration) {
+  claim @play.stands_as(old @play) and @is_waking()
+
   @pause()
   @advance(elapsed)
   @wait = Wait.for_waking(:hold_up)
@@ -230,10 +202,7 @@ pub fn Game.go_back(edit self) {
   claim if old @practice is none or count == 0 {
     self == old self
   } else {
-    @play.is_back_at(old @play, (count - 1) / 8 * 8)
-      and not @is_paused
-      and @play.is_leading_in
-      and @play.time <= @play.beat_times[@play.moves.size] - 2s
+    @play.is_back_at(old @play, start_of_bar(count - 1)) and @is_getting_ready()
   }
 
   if @is_practice() and not @play.moves.is_empty() { @replay_bar_of(@play.moves.size - 1) }
@@ -242,10 +211,8 @@ pub fn Game.go_back(edit self) {
 fn Game.replay_bar_of(edit self, beat: Size) {
   require beat < @play.moves.size
 
-  claim @play.is_back_at(old @play, beat / 8 * 8) and @speed() == (old self).speed()
-  claim not @is_paused
-    and @play.is_leading_in
-    and @play.time <= @play.beat_times[@play.moves.size] - 2s
+  claim @play.is_back_at(old @play, start_of_bar(beat)) and @speed() == (old self).speed()
+  claim @is_getting_ready()
 
   @play.go_back_to(beat - beat % bar_size)
   if edit @practice is some(practice) { practice.loss = losses.find(@play) }

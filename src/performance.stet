@@ -89,6 +89,11 @@ pub spec fn Performance.is_on_beat_after(self, elapsed: Duration) -> Bool {
   @moves.size < @beat_times.size and -180ms <= @time + elapsed - @beat_times[@moves.size] <= 180ms
 }
 
+// Whether the very moment of the next beat comes in the next `elapsed`.
+pub spec fn Performance.is_due_in(self, elapsed: Duration) -> Bool {
+  @next_beat_time() is some(due) and @time <= due <= @time + elapsed
+}
+
 // Whether this much time can pass before the next beat's window closes.
 pub spec fn Performance.can_wait(self, elapsed: Duration) -> Bool {
   @moves.size < @beat_times.size and @time + elapsed - @beat_times[@moves.size] <= 180ms
