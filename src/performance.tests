@@ -109,8 +109,7 @@ test "a player who lags on the other beats, but makes each choice on time, wins"
 data Fumble { offset: FumbleOffset, presses: Presses }
 type Presses = Int where 0 <= it <= 2
 
-// In milliseconds. An F or a P that's any later can land on the choice, and NOTES.md asks about
-// that.
+// In milliseconds. An F or a P that's any later can land on the choice, and count as it.
 type FumbleOffset = Int where -500 <= it <= 500
 
 test "the winning choices win, however the keys for the other beats are timed" (
