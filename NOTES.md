@@ -22,9 +22,9 @@
 14. A forgiven tap moves no cup, settles no beat, and changes no grade, timing or streak. That's any
     repeat of the key that hit the last beat played, up to 250 ms after the hit, unless it hits the
     next beat. Each hit starts the 250 ms, and no repeat lengthens them or stray cuts them short.
-15. A stray is any other key between beats, or a clap on a choice, which stays open. It never
-    improves my timing. It adds a zero to it and ends my streak, unless it comes during the
-    count-in, after a pause until the next beat, or after the last beat.
+15. A stray is any other clap, flip, pass or swap between beats, or a clap on a choice, which stays
+    open. It never improves my timing. It adds a zero to it and ends my streak, unless it comes
+    during the count-in, after a pause until the next beat, or after the last beat.
 16. A key that reaches the game exactly on its beat never misses because of a hold-up or a stuck
     terminal, unless another key settled that beat first. An extra key that's typed in a hold-up
     which plays on can do so, since it's judged when the hold-up ends.

@@ -103,8 +103,8 @@ where that state is drawn, and don't rule out a crash.
 - The forecast for a choice is how the cups really end if you make it and then only pass.
 - A round is called lost just when no choices can still win it. Practice pauses at the choice that
   lost it, unless that's the last, and Enter and Esc can't end that pause for a second.
-- Going back restores the cups and your timing to the start of that bar, and practice never changes
-  a best score.
+- Going back restores the cups and your timing to the start of the last bar played, and practice
+  never changes a best score.
 - A lap is wet just if its cup is upside down. The points and stars follow from the cups and the
   timing percentage, as given above.
 
