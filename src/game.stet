@@ -91,6 +91,7 @@ pub fn Game.help(self) -> Help {
 pub fn Game.advance(edit self, elapsed: Duration) {
   claim @warns_in_time(old self)
   claim if old @is_paused { @has_read_for(elapsed, old self) }
+  claim if (old @play).is_over() { @play.stands_as(old @play) }
   claim if not old @is_paused and (old @play).can_wait(elapsed) {
     @play.stands_as(old @play) and @play.time == old @play.time + elapsed
   }
