@@ -119,6 +119,9 @@ fn Game.play_on(edit self, event: Event) {
   require not @is_paused
 
   claim @warns_in_time(old self)
+  claim if event is :time(elapsed) and ((old @play).is_over() or (old @play).can_wait(elapsed)) {
+    @play.stands_as(old @play) and @play.time == old @play.time + elapsed
+  }
 
   played = @play.moves.size
   spec earlier = @play
